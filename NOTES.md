@@ -1,0 +1,21 @@
+# Notes
+
+## Open questions
+- **Who adopts an orphan?** SPEC.md doesn't say. The table leaves that to the kernel, so a child
+  names its dead parent until the kernel calls `set_parent`.
+- **Which reader is "the oldest"?** Here it's the one that's furthest behind in the history, and not
+  the one that opened first. A reader that keeps up is never told to start over.
+- **How can totals be complete if a snapshot lists only live tasks?** A cursor also carries the
+  processor time of the tasks that had exited before it was opened. The sum starts from there.
+
+## Rules that must always hold
+1. A snapshot lists every task that was alive at its opening exactly once, as it was then, and no
+   others, whatever happens while I read it.
+2. A poll tells me once about each task that differs from my last view, even one that was born and
+   died in between, and about no others.
+3. The processor time that I'm told about, including exits, adds up to the kernel's own total.
+4. If history that I need is gone, I'm told to start over, and never given a wrong or partial
+   answer as if it were whole. I'm told that only when the history is really full.
+5. No task is delayed or refused because of a reader.
+6. One read does a bounded amount of work, however large the table and the history are.
+7. A packed record reads back as exactly what was packed.
