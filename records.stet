@@ -1,0 +1,118 @@
+// What a monitor is told about a task, and how that's packed into bytes.
+
+part of taskwatch
+
+// Ids count up from 1, and are never used again.
+pub type TaskId = u64
+
+// The parent of a task that has none.
+pub const no_parent: TaskId = 0
+
+pub type State = runnable | running | sleeping | blocked | stopped | exited(i32)
+
+pub data Status { id: TaskId, parent: TaskId, state: State, cpu_ns: u64, memory_bytes: u64 }
+
+pub fn Status.is_alive(self) -> Bool { @state is not :exited(_) }
+
+// Why a task is being reported. A snapshot has only `listed`, and a poll has only the others.
+pub type Event = listed | born | changed | exited | born_and_exited
+
+// `cpu_delta_ns` is the part of the task's processor time that its cursor hadn't reported yet.
+pub data Record { event: Event, status: Status, cpu_delta_ns: u64 }
+
+pub const record_size = 48
+
+// Where each field starts in a packed record. Numbers are little-endian.
+const id_at = 0
+const parent_at = 8
+const cpu_at = 16
+const cpu_delta_at = 24
+const memory_at = 32
+const exit_code_at = 40
+const state_at = 44
+const event_at = 45
+const padding_at = 46
+
+// The bytes weren't written by `pack`.
+pub data BadRecord {}
+
+BadRecord is Shown {
+  fn text(self) -> Text { "the bytes aren't a packed task record" }
+}
+
+// Writes every byte of `out`, so nothing that was in the buffer before can leak to a monitor.
+pub fn Record.pack(self, edit out: [u8]) {
+  require out.size == record_size
+
+  exit_code: i32 = if @status.state is :exited(code) { code } else { 0 }
+  out.store_le64(id_at, @status.id)
+  out.store_le64(parent_at, @status.parent)
+  out.store_le64(cpu_at, @status.cpu_ns)
+  out.store_le64(cpu_delta_at, @cpu_delta_ns)
+  out.store_le64(memory_at, @status.memory_bytes)
+  out.store_le32(exit_code_at, u32.wrap(exit_code))
+  out[state_at] = state_code(@status.state)
+  out[event_at] = event_code(@event)
+  out.store_le16(padding_at, 0)
+}
+
+// Reads one record, which has to be all of `bytes`.
+pub fn Record.unpack(bytes: [u8]) -> Record fails BadRecord {
+  claim never panics
+
+  if bytes.size != record_size { fail BadRecord {} }
+  exit_code = i32.wrap(bytes.load_le32(exit_code_at))
+  Record {
+    event: event_of(bytes[event_at]) else fail BadRecord {},
+    status: Status {
+      id: bytes.load_le64(id_at),
+      parent: bytes.load_le64(parent_at),
+      state: state_of(bytes[state_at], exit_code) else fail BadRecord {},
+      cpu_ns: bytes.load_le64(cpu_at),
+      memory_bytes: bytes.load_le64(memory_at),
+    },
+    cpu_delta_ns: bytes.load_le64(cpu_delta_at),
+  }
+}
+
+// Reads records that lie end to end. It fails if the last one is cut off.
+pub fn unpack_all(bytes: [u8]) -> List<Record> fails BadRecord {
+  bytes.chunks(record_size).map(chunk => Record.unpack(chunk))
+}
+
+// No code is 0, so a part of a buffer that was never filled isn't mistaken for a record.
+table state_code(state: State) -> u8 {
+  :runnable  => 1
+  :running   => 2
+  :sleeping  => 3
+  :blocked   => 4
+  :stopped   => 5
+  :exited(_) => 6
+}
+
+table state_of(code: u8, exit_code: i32) -> State? {
+  1 | _ => :runnable
+  2 | _ => :running
+  3 | _ => :sleeping
+  4 | _ => :blocked
+  5 | _ => :stopped
+  6 | _ => :exited(exit_code)
+  _ | _ => none
+}
+
+table event_code(event: Event) -> u8 {
+  :listed          => 1
+  :born            => 2
+  :changed         => 3
+  :exited          => 4
+  :born_and_exited => 5
+}
+
+table event_of(code: u8) -> Event? {
+  1    => :listed
+  2    => :born
+  3    => :changed
+  4    => :exited
+  5    => :born_and_exited
+  else => none
+}
