@@ -6,3 +6,141 @@ part records
 
 // This is kernel code, so a release has to prove each index and sum.
 must only panic explicitly
+
+// A slot's number has to fit in a u32.
+pub type MaxTasks = Int where 1 <= it < 1 << 32
+
+// Only `exit` can end a task.
+pub type LiveState = State where it is not :exited(_)
+
+// The kernel's handle on a task. Use it only with the table that it came from.
+pub type Task { pub readonly id: TaskId, slot: u32 }
+
+Task is Equal
+
+// `cpu_ns` is all the processor time that was ever charged, and `exited_cpu_ns` is the part of it
+// that went to tasks that have exited.
+pub data Totals { alive: Size = 0, cpu_ns: u64 = 0, exited_cpu_ns: u64 = 0 }
+
+// Why the table refused a change. A refusal changes nothing, and no reader can cause one.
+pub type Refusal = table_full | no_such_task | no_such_parent | parent_not_older | cpu_overflow
+
+Refusal is Shown {
+  fn text(self) -> Text {
+    match self {
+      :table_full => "max_tasks tasks are already alive"
+      :no_such_task => "the task isn't alive"
+      :no_such_parent => "the parent isn't alive"
+      :parent_not_older => "a parent has to be older than its child"
+      :cpu_overflow => "the total processor time would pass 2^64 - 1 ns"
+    }
+  }
+}
+
+// A task's last status stays in its slot until another task moves in.
+type Slot { status: Status }
+
+const never_used = Status {
+  id: 0,
+  parent: no_parent,
+  state: :exited(0),
+  cpu_ns: 0,
+  memory_bytes: 0,
+}
+
+pub type TaskTable {
+  slots: List<Slot>,
+  // The items from `totals.alive` on are a stack of the slots that have no live task.
+  vacant: List<u32>,
+  last_id: TaskId = 0,
+  pub readonly totals: Totals = Totals {},
+}
+  // The totals agree with the tasks.
+  claim @totals.alive == @slots.count(slot => slot.status.is_alive())
+  claim @totals.cpu_ns == @totals.exited_cpu_ns + @slots.sum(slot => live_cpu_ns(slot.status))
+
+  // A new task never takes a live task's slot.
+  claim @vacant.size == @slots.size
+  claim every i in @totals.alive..@vacant.size {
+    @vacant[i] < @slots.size and not @slots[@vacant[i]].status.is_alive()
+  }
+
+  claim every i in @totals.alive..@vacant.size {
+    every j in @totals.alive..i { @vacant[i] != @vacant[j] }
+  }
+
+spec fn live_cpu_ns(status: Status) -> Int {
+  if status.is_alive() { status.cpu_ns } else { 0 }
+}
+
+// Allocates all the memory that the table will ever use.
+pub fn TaskTable.new(max_tasks: MaxTasks) -> TaskTable {
+  TaskTable {
+    slots: List.filled(max_tasks, Slot { status: never_used }),
+    vacant: List.filled_by(max_tasks, slot => u32(slot)),
+  }
+}
+
+pub fn TaskTable.is_alive(self, task: Task) -> Bool {
+  @slots.get(task.slot) is some(slot) and slot.status.id == task.id and slot.status.is_alive()
+}
+
+// Returns a task's status as it is now, or none if it has exited.
+pub fn TaskTable.status(self, task: Task) -> Status? {
+  if @is_alive(task) { @slots[task.slot].status } else { none }
+}
+
+// Adds a runnable task that has used no processor time yet.
+pub fn TaskTable.spawn(edit self, parent: Task? = none, memory_bytes: u64 = 0) -> Task
+    fails Refusal {
+  if parent is some(task) and not @is_alive(task) { fail :no_such_parent }
+  slot = @vacant.get(@totals.alive) else fail :table_full
+  id = @last_id.checked_add(1) else panic("2^64 tasks would take centuries to spawn")
+  @slots[slot].status = Status {
+    id,
+    parent: parent?.id else no_parent,
+    state: :runnable,
+    cpu_ns: 0,
+    memory_bytes,
+  }
+
+  @last_id = id
+  @totals.alive += 1
+  Task { id, slot }
+}
+
+// Adds to the processor time that a task has used.
+pub fn TaskTable.charge(edit self, task: Task, cpu_ns: u64) fails Refusal {
+  status = @status(task) else fail :no_such_task
+  @totals.cpu_ns = @totals.cpu_ns.checked_add(cpu_ns) else fail :cpu_overflow
+  @slots[task.slot].status = Status { ..status, cpu_ns: status.cpu_ns + cpu_ns }
+}
+
+pub fn TaskTable.set_state(edit self, task: Task, state: LiveState) fails Refusal {
+  status = @status(task) else fail :no_such_task
+  @slots[task.slot].status = Status { ..status, state }
+}
+
+pub fn TaskTable.set_memory(edit self, task: Task, memory_bytes: u64) fails Refusal {
+  status = @status(task) else fail :no_such_task
+  @slots[task.slot].status = Status { ..status, memory_bytes }
+}
+
+// Has an older task adopt this one, as init adopts an orphan.
+pub fn TaskTable.set_parent(edit self, task: Task, parent: Task) fails Refusal {
+  status = @status(task) else fail :no_such_task
+  if not @is_alive(parent) { fail :no_such_parent }
+
+  // Otherwise a task could become its own ancestor, and a monitor's walk up the tree wouldn't end.
+  if parent.id >= task.id { fail :parent_not_older }
+  @slots[task.slot].status = Status { ..status, parent: parent.id }
+}
+
+// Ends a task, and frees its slot at once. Its children are left as they are.
+pub fn TaskTable.exit(edit self, task: Task, code: i32 = 0) fails Refusal {
+  status = @status(task) else fail :no_such_task
+  @slots[task.slot].status = Status { ..status, state: :exited(code) }
+  @totals.exited_cpu_ns += status.cpu_ns
+  @totals.alive -= 1
+  @vacant[@totals.alive] = task.slot
+}
