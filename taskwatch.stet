@@ -2,7 +2,7 @@
 
 pub module
 
-part records
+part cursors, history, records
 
 // This is kernel code, so a release has to prove each index and sum.
 must only panic explicitly
@@ -37,21 +37,13 @@ Refusal is Shown {
   }
 }
 
-// A task's last status stays in its slot until another task moves in.
-type Slot { status: Status }
-
-const never_used = Status {
-  id: 0,
-  parent: no_parent,
-  state: :exited(0),
-  cpu_ns: 0,
-  memory_bytes: 0,
-}
-
 pub type TaskTable {
-  slots: List<Slot>,
+  slots: List<Version>,
+  history: History,
   // The items from `totals.alive` on are a stack of the slots that have no live task.
   vacant: List<u32>,
+  // The slots from here on have never had a task, so a snapshot needn't visit them.
+  slots_used: Size = 0,
   last_id: TaskId = 0,
   pub readonly totals: Totals = Totals {},
 }
@@ -74,9 +66,10 @@ spec fn live_cpu_ns(status: Status) -> Int {
 }
 
 // Allocates all the memory that the table will ever use.
-pub fn TaskTable.new(max_tasks: MaxTasks) -> TaskTable {
+pub fn TaskTable.new(max_tasks: MaxTasks, history_size: HistorySize) -> TaskTable {
   TaskTable {
-    slots: List.filled(max_tasks, Slot { status: never_used }),
+    slots: List.filled(max_tasks, never_used),
+    history: History.new(history_size),
     vacant: List.filled_by(max_tasks, slot => u32(slot)),
   }
 }
@@ -96,14 +89,10 @@ pub fn TaskTable.spawn(edit self, parent: Task? = none, memory_bytes: u64 = 0) -
   if parent is some(task) and not @is_alive(task) { fail :no_such_parent }
   slot = @vacant.get(@totals.alive) else fail :table_full
   id = @last_id.checked_add(1) else panic("2^64 tasks would take centuries to spawn")
-  @slots[slot].status = Status {
-    id,
-    parent: parent?.id else no_parent,
-    state: :runnable,
-    cpu_ns: 0,
-    memory_bytes,
-  }
-
+  parent_id = parent?.id else no_parent
+  status = Status { id, parent: parent_id, state: :runnable, cpu_ns: 0, memory_bytes }
+  @history.overwrite(edit @slots[slot], status)
+  @slots_used = max(@slots_used, Int(slot) + 1)
   @last_id = id
   @totals.alive += 1
   Task { id, slot }
@@ -113,17 +102,17 @@ pub fn TaskTable.spawn(edit self, parent: Task? = none, memory_bytes: u64 = 0) -
 pub fn TaskTable.charge(edit self, task: Task, cpu_ns: u64) fails Refusal {
   status = @status(task) else fail :no_such_task
   @totals.cpu_ns = @totals.cpu_ns.checked_add(cpu_ns) else fail :cpu_overflow
-  @slots[task.slot].status = Status { ..status, cpu_ns: status.cpu_ns + cpu_ns }
+  @history.overwrite(edit @slots[task.slot], Status { ..status, cpu_ns: status.cpu_ns + cpu_ns })
 }
 
 pub fn TaskTable.set_state(edit self, task: Task, state: LiveState) fails Refusal {
   status = @status(task) else fail :no_such_task
-  @slots[task.slot].status = Status { ..status, state }
+  @history.overwrite(edit @slots[task.slot], Status { ..status, state })
 }
 
 pub fn TaskTable.set_memory(edit self, task: Task, memory_bytes: u64) fails Refusal {
   status = @status(task) else fail :no_such_task
-  @slots[task.slot].status = Status { ..status, memory_bytes }
+  @history.overwrite(edit @slots[task.slot], Status { ..status, memory_bytes })
 }
 
 // Has an older task adopt this one, as init adopts an orphan.
@@ -133,13 +122,13 @@ pub fn TaskTable.set_parent(edit self, task: Task, parent: Task) fails Refusal {
 
   // Otherwise a task could become its own ancestor, and a monitor's walk up the tree wouldn't end.
   if parent.id >= task.id { fail :parent_not_older }
-  @slots[task.slot].status = Status { ..status, parent: parent.id }
+  @history.overwrite(edit @slots[task.slot], Status { ..status, parent: parent.id })
 }
 
 // Ends a task, and frees its slot at once. Its children are left as they are.
 pub fn TaskTable.exit(edit self, task: Task, code: i32 = 0) fails Refusal {
   status = @status(task) else fail :no_such_task
-  @slots[task.slot].status = Status { ..status, state: :exited(code) }
+  @history.overwrite(edit @slots[task.slot], Status { ..status, state: :exited(code) })
   @totals.exited_cpu_ns += status.cpu_ns
   @totals.alive -= 1
   @vacant[@totals.alive] = task.slot

@@ -1,7 +1,7 @@
 import taskwatch { Status, TaskTable, Totals, no_parent }
 
 test "a task's status has each change that was made to it" {
-  var table = TaskTable.new(4)
+  var table = TaskTable.new(4, 8)
   init = table.spawn()
   shell = table.spawn(init, memory_bytes: 100)
   expect table.status(init)
@@ -17,7 +17,7 @@ test "a task's status has each change that was made to it" {
 }
 
 test "a task's time stays in the totals after it exits" {
-  var table = TaskTable.new(2)
+  var table = TaskTable.new(2, 8)
   init = table.spawn()
   job = table.spawn(init)
   table.charge(init, 3)
@@ -27,7 +27,7 @@ test "a task's time stays in the totals after it exits" {
 }
 
 test "a full table has room again as soon as a task exits" {
-  var table = TaskTable.new(1)
+  var table = TaskTable.new(1, 8)
   first = table.spawn()
   expect table.spawn() fails :table_full
   table.exit(first)
@@ -35,7 +35,7 @@ test "a full table has room again as soon as a task exits" {
 }
 
 test "a dead task's handle does nothing, even to the task that has its slot" {
-  var table = TaskTable.new(2)
+  var table = TaskTable.new(2, 8)
   init = table.spawn()
   dead = table.spawn()
   table.exit(dead)
@@ -52,7 +52,7 @@ test "a dead task's handle does nothing, even to the task that has its slot" {
 }
 
 test "an orphan can be adopted, but only by an older task that's alive" {
-  var table = TaskTable.new(4)
+  var table = TaskTable.new(4, 8)
   init = table.spawn()
   shell = table.spawn(init)
   orphan = table.spawn(shell)
@@ -67,7 +67,7 @@ test "an orphan can be adopted, but only by an older task that's alive" {
 }
 
 test "the total processor time never wraps" {
-  var table = TaskTable.new(2)
+  var table = TaskTable.new(2, 8)
   hog = table.spawn()
   other = table.spawn()
   table.charge(hog, u64.max_value())
