@@ -2,18 +2,19 @@
 
 part of taskwatch
 
-// A step looks at one version of one slot, and gives at most one record.
+// A step visits one slot or follows one link in the history, and gives at most one record.
 pub type MaxSteps = Int where it >= 1
 
 pub const default_max_steps: MaxSteps = 1024
 
-pub type ReadError = start_over | buffer_too_small
+pub type ReadError = start_over | buffer_too_small | unfinished
 
 ReadError is Shown {
   fn text(self) -> Text {
     match self {
       :start_over => "the cursor fell more than history_size behind, so open a new one"
       :buffer_too_small => "the buffer has no room for a record of {record_size} bytes"
+      :unfinished => "the cursor has to be read to its end before it's polled"
     }
   }
 }
@@ -24,22 +25,47 @@ pub type Cursor {
   // The table's totals at the moment that the cursor presents.
   pub readonly totals: Totals,
   view: Position,
-  listing: Listing,
+  pass: Pass,
 }
+
+type Pass = snapshot(Listing) | poll(Changes)
 
 // A snapshot visits the slots in order. `walk` is how far back it has followed this one's versions.
 type Listing { slot: Size = 0, slot_count: Size, walk: Position? = none }
 
-// Whether there's nothing left to read.
-pub fn Cursor.is_done(self) -> Bool { @listing.slot >= @listing.slot_count }
+// A poll visits the entries that were saved between the last view, `since`, and the new one. `walk`
+// is how far forward it has followed the versions of the task whose first entry is `at`.
+type Changes { since: Position, at: Position, walk: Position? = none }
+
+// Whether the snapshot, or the latest poll, has been read to its end.
+pub fn Cursor.is_done(self) -> Bool {
+  match @pass {
+    :snapshot(listing) => listing.slot >= listing.slot_count
+    :poll(changes) => changes.at >= @view
+  }
+}
+
+// The cursor will never need an entry from before this position.
+fn Cursor.oldest_needed(self) -> Position {
+  match @pass {
+    :snapshot(_) => @view
+    :poll(changes) => changes.at
+  }
+}
 
 // Starts a snapshot of the table as it stands now. Nothing is copied.
 pub fn TaskTable.open(edit self) -> Cursor {
-  Cursor {
-    totals: @totals,
-    view: @history.take_view(),
-    listing: Listing { slot_count: @slots_used },
-  }
+  pass = Pass.snapshot(Listing { slot_count: @slots_used })
+  Cursor { totals: @totals, view: @history.take_view(), pass }
+}
+
+// Moves a cursor that's done on to the table as it stands now. Reading it then gives one record for
+// each task that differs from its last view, in the order of their first changes.
+pub fn TaskTable.poll(edit self, edit cursor: Cursor) fails ReadError {
+  if not @history.reaches(cursor.oldest_needed()) { fail :start_over }
+  if not cursor.is_done() { fail :unfinished }
+  pass = Pass.poll(Changes { since: cursor.view, at: cursor.view })
+  cursor = Cursor { totals: @totals, view: @history.take_view(), pass }
 }
 
 // Packs the cursor's next records into the start of `buffer`, and returns their size in bytes. It
@@ -51,17 +77,26 @@ pub fn TaskTable.read(
   max_steps: MaxSteps = default_max_steps,
 ) -> Size fails ReadError {
   if buffer.size < record_size { fail :buffer_too_small }
-  if not @history.reaches(cursor.view) { fail :start_over }
+  if not @history.reaches(cursor.oldest_needed()) { fail :start_over }
 
   var size = 0
   for _ in 0..max_steps {
     if cursor.is_done() or buffer.size - size < record_size { break }
-    record = @list_step(edit cursor.listing, cursor.view) else continue
+    record = @step(edit cursor) else continue
     record.pack(edit buffer[size..size + record_size])
     size += record_size
   }
 
   size
+}
+
+fn TaskTable.step(self, edit cursor: Cursor) -> Record? {
+  require not cursor.is_done()
+
+  match edit cursor.pass {
+    :snapshot(listing) => @list_step(edit listing, cursor.view)
+    :poll(changes) => @poll_step(edit changes, cursor.view)
+  }
 }
 
 // Goes back one version in the listing's slot, or reports the slot if this is the view's version.
@@ -78,6 +113,52 @@ fn TaskTable.list_step(self, edit listing: Listing, view: Position) -> Record? {
   listing.slot += 1
   if not version.status.is_alive() { return none }
   Record { event: :listed, status: version.status, cpu_delta_ns: version.status.cpu_ns }
+}
+
+// Goes forward one version of a task, or reports the task if that reaches the view's version.
+fn TaskTable.poll_step(self, edit changes: Changes, view: Position) -> Record? {
+  require changes.at < view
+
+  first = @history.at(changes.at)
+  before = first.version.status
+
+  // A task that already has an entry in this poll was reported from that one. An entry that holds
+  // an exited task is the birth of the slot's next task, so it's always that task's first.
+  if before.is_alive() and first.version.previous >= changes.since {
+    changes.at += 1
+    return none
+  }
+
+  next = @history.at(changes.walk else changes.at).next
+  after = if next == not_saved {
+    @current(first.slot).status
+  } else {
+    @history.at(next).version.status
+  }
+
+  if next != not_saved and next < view and after.is_alive() {
+    changes.walk = next
+    return none
+  }
+
+  changes.walk = none
+  changes.at += 1
+  if before.is_alive() { change_record(before, after) } else { birth_record(after) }
+}
+
+fn birth_record(status: Status) -> Record {
+  event: Event = if status.is_alive() { :born } else { :born_and_exited }
+  Record { event, status, cpu_delta_ns: status.cpu_ns }
+}
+
+// Returns none for a task that changed and then changed back.
+fn change_record(before: Status, after: Status) -> Record? {
+  if after == before { return none }
+  Record {
+    event: if after.is_alive() { :changed } else { :exited },
+    status: after,
+    cpu_delta_ns: after.cpu_ns.checked_sub(before.cpu_ns) else panic("a task's time never falls"),
+  }
 }
 
 fn TaskTable.current(self, slot: Int) -> Version {

@@ -28,13 +28,15 @@ const never_used = Version {
   previous: not_saved,
 }
 
-type Entry { version: Version }
+// `next` is where the slot's version after this one was saved, if it has been. Snapshots follow a
+// slot's versions back by `previous`, and polls follow a task's forward by `next`.
+type Entry { version: Version, slot: u32, next: Position = not_saved }
 
 type History { ring: List<Entry>, end: Position = 0, newest_view: Position = 0 }
   where ring.size.is_power_of_two()
 
 fn History.new(size: HistorySize) -> History {
-  History { ring: List.filled(size, Entry { version: never_used }) }
+  History { ring: List.filled(size, Entry { version: never_used, slot: 0 }) }
 }
 
 // Whether everything that was saved from this position on is still in the ring.
@@ -49,12 +51,30 @@ fn History.take_view(edit self) -> Position {
 }
 
 // Gives a slot a new status, and saves the old one if a view can see it.
-fn History.overwrite(edit self, edit current: Version, status: Status) {
-  if current.previous < @newest_view and status != current.status {
-    @at(@end) = Entry { version: current }
-    current.previous = @end
-    @end = @end.checked_add(1) else panic("2^63 changes would take centuries")
+//
+// A birth always saves what was in the slot. That one entry tells polls of the new task, and keeps
+// the exit record of the task before it, which no view may ever have seen alive.
+fn History.overwrite(edit self, edit slots: [Version], slot: u32, status: Status) {
+  require slot < slots.size
+
+  edit current = slots[slot]
+  is_birth = not current.status.is_alive()
+  if is_birth or (current.previous < @newest_view and status != current.status) {
+    current.previous = @save(current, slot)
   }
 
   current.status = status
+}
+
+fn History.save(edit self, version: Version, slot: u32) -> Position {
+  position = @end
+
+  // If the slot's last entry has left the ring, its place now belongs to another.
+  if version.previous != not_saved and @reaches(version.previous) {
+    @at(version.previous).next = position
+  }
+
+  @at(position) = Entry { version, slot }
+  @end = position.checked_add(1) else panic("2^63 changes would take centuries")
+  position
 }

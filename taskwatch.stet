@@ -91,7 +91,7 @@ pub fn TaskTable.spawn(edit self, parent: Task? = none, memory_bytes: u64 = 0) -
   id = @last_id.checked_add(1) else panic("2^64 tasks would take centuries to spawn")
   parent_id = parent?.id else no_parent
   status = Status { id, parent: parent_id, state: :runnable, cpu_ns: 0, memory_bytes }
-  @history.overwrite(edit @slots[slot], status)
+  @history.overwrite(edit @slots, slot, status)
   @slots_used = max(@slots_used, Int(slot) + 1)
   @last_id = id
   @totals.alive += 1
@@ -102,17 +102,17 @@ pub fn TaskTable.spawn(edit self, parent: Task? = none, memory_bytes: u64 = 0) -
 pub fn TaskTable.charge(edit self, task: Task, cpu_ns: u64) fails Refusal {
   status = @status(task) else fail :no_such_task
   @totals.cpu_ns = @totals.cpu_ns.checked_add(cpu_ns) else fail :cpu_overflow
-  @history.overwrite(edit @slots[task.slot], Status { ..status, cpu_ns: status.cpu_ns + cpu_ns })
+  @history.overwrite(edit @slots, task.slot, Status { ..status, cpu_ns: status.cpu_ns + cpu_ns })
 }
 
 pub fn TaskTable.set_state(edit self, task: Task, state: LiveState) fails Refusal {
   status = @status(task) else fail :no_such_task
-  @history.overwrite(edit @slots[task.slot], Status { ..status, state })
+  @history.overwrite(edit @slots, task.slot, Status { ..status, state })
 }
 
 pub fn TaskTable.set_memory(edit self, task: Task, memory_bytes: u64) fails Refusal {
   status = @status(task) else fail :no_such_task
-  @history.overwrite(edit @slots[task.slot], Status { ..status, memory_bytes })
+  @history.overwrite(edit @slots, task.slot, Status { ..status, memory_bytes })
 }
 
 // Has an older task adopt this one, as init adopts an orphan.
@@ -122,13 +122,13 @@ pub fn TaskTable.set_parent(edit self, task: Task, parent: Task) fails Refusal {
 
   // Otherwise a task could become its own ancestor, and a monitor's walk up the tree wouldn't end.
   if parent.id >= task.id { fail :parent_not_older }
-  @history.overwrite(edit @slots[task.slot], Status { ..status, parent: parent.id })
+  @history.overwrite(edit @slots, task.slot, Status { ..status, parent: parent.id })
 }
 
 // Ends a task, and frees its slot at once. Its children are left as they are.
 pub fn TaskTable.exit(edit self, task: Task, code: i32 = 0) fails Refusal {
   status = @status(task) else fail :no_such_task
-  @history.overwrite(edit @slots[task.slot], Status { ..status, state: :exited(code) })
+  @history.overwrite(edit @slots, task.slot, Status { ..status, state: :exited(code) })
   @totals.exited_cpu_ns += status.cpu_ns
   @totals.alive -= 1
   @vacant[@totals.alive] = task.slot
