@@ -1,0 +1,274 @@
+// Runs the table beside a plain version, which keeps every task that ever lived and copies them all
+// for each view.
+import random
+import taskwatch { Cursor, Event, LiveState, Record, Status, Task, TaskTable, Totals }
+import ./helpers { read_some }
+
+data Model {
+  // The task whose id is n is at n - 1.
+  tasks: List<Status> = [],
+  charged_ns: u64 = 0,
+  // By the README's rule, each birth uses an entry, and so does a task's first change after a view.
+  entries_used: Int = 0,
+  touched_since_view: Set<u64> = Set(),
+}
+
+fn is_live(status: Status) -> Bool { status.state is not :exited(_) }
+
+fn Model.put(edit self, status: Status) {
+  index = Int(status.id) - 1
+  if @tasks.get(index) == status { return }
+  if index == @tasks.size { @tasks.push(status) } else { @tasks[index] = status }
+  if not @touched_since_view.has(status.id) { @entries_used += 1 }
+  @touched_since_view.add(status.id)
+}
+
+fn Model.totals(self) -> Totals {
+  exited = @tasks.filter(task => not is_live(task))
+  Totals {
+    alive: @tasks.count(is_live),
+    cpu_ns: @charged_ns,
+    exited_cpu_ns: exited.sum(task => task.cpu_ns),
+  }
+}
+
+fn plain_snapshot(tasks: [Status]) -> List<Record> {
+  tasks.filter(is_live)
+    .map(status => Record { event: :listed, status, cpu_delta_ns: status.cpu_ns })
+}
+
+fn plain_changes(before: [Status], after: [Status]) -> List<Record> {
+  var records = List<Record>()
+  for index, status in after {
+    if index >= before.size {
+      event: Event = if is_live(status) { :born } else { :born_and_exited }
+      records.push(Record { event, status, cpu_delta_ns: status.cpu_ns })
+    } else if status != before[index] {
+      event: Event = if is_live(status) { :changed } else { :exited }
+      records.push(Record { event, status, cpu_delta_ns: status.cpu_ns - before[index].cpu_ns })
+    }
+  }
+
+  records
+}
+
+data Reader {
+  cursor: Cursor,
+  // The model at the cursor's view, and the records that the cursor has yet to give.
+  view: Model,
+  owed: List<Record>,
+  // How many entries had been used at the oldest view that the cursor still needs.
+  needs_from: Int,
+  reported_ns: u64,
+}
+
+data World {
+  table: TaskTable,
+  max_tasks: Int,
+  history_size: Int,
+  model: Model = Model {},
+  live: List<Task> = [],
+  readers: Map<Int, Reader> = Map(),
+  restarts: Int = 0,
+  records_read: Int = 0,
+}
+
+fn World.new(max_tasks: Int, history_size: Int) -> World {
+  World { table: TaskTable.new(max_tasks, history_size), max_tasks, history_size }
+}
+
+type Change = charge(u8) | set_state(LiveState) | set_memory(u8) | adopt | exit(i32)
+type ReaderId = Int where 0 <= it <= 2
+type Amount = Int where 1 <= it <= 6
+
+// A u8 picks a live task. To advance is to open a cursor, read it or poll it, whichever comes next.
+type Step = spawn(u8) | change(u8, Change) | open(ReaderId) | advance(ReaderId, Amount, Amount)
+
+fn World.take_step(edit self, step: Step) {
+  match step {
+    :spawn(pick) => @spawn(pick)
+    :change(pick, change) => @change(pick, change)
+    :open(id) => @open(id)
+    :advance(id, room, max_steps) => @advance(id, room, max_steps)
+  }
+
+  expect @table.totals == @model.totals()
+}
+
+// Any refusal that isn't expected here fails the test, however far behind the readers are.
+fn World.change(edit self, pick: u8, change: Change) {
+  if @live.is_empty() { return }
+  index = Int(pick) % @live.size
+  task = @live[index]
+  var status = copy @model.tasks[Int(task.id) - 1]
+  match change {
+    :charge(ns) => {
+      @table.charge(task, ns)
+      status.cpu_ns += ns
+      @model.charged_ns += ns
+    }
+    :set_state(state) => {
+      @table.set_state(task, state)
+      status.state = state
+    }
+    :set_memory(bytes) => {
+      @table.set_memory(task, bytes)
+      status.memory_bytes = bytes
+    }
+    :adopt => if index > 0 {
+      @table.set_parent(task, @live[0])
+      status.parent = @live[0].id
+    }
+    :exit(code) => {
+      @table.exit(task, code)
+      status.state = :exited(code)
+      _ = @live.remove(index)
+    }
+  }
+
+  @model.put(status)
+}
+
+fn World.spawn(edit self, pick: u8) {
+  parent = @live.get(Int(pick) % (@live.size + 1)).map(task => task)
+  if @live.size == @max_tasks {
+    expect @table.spawn(parent) fails :table_full
+    return
+  }
+
+  @live.push(@table.spawn(parent, pick))
+  id = u64(@model.tasks.size + 1)
+  @model.put(Status {
+    id,
+    parent: parent?.id else 0,
+    state: :runnable,
+    cpu_ns: 0,
+    memory_bytes: pick,
+  })
+}
+
+fn World.open(edit self, id: Int) {
+  cursor = @table.open()
+  @model.touched_since_view.clear()
+  @readers[id] = Reader {
+    cursor,
+    view: @model,
+    owed: plain_snapshot(@model.tasks),
+    needs_from: @model.entries_used,
+    reported_ns: cursor.totals.exited_cpu_ns,
+  }
+}
+
+fn World.advance(edit self, id: Int, room: Int, max_steps: Int) {
+  var reader = @readers.get(id) else return @open(id)
+  behind = @model.entries_used - reader.view.entries_used
+  {
+    if reader.cursor.is_done() { @poll(edit reader) } else { @read(edit reader, room, max_steps) }
+  } catch :start_over {
+    expect @model.entries_used - reader.needs_from > @history_size
+    @restarts += 1
+    return @open(id)
+  }
+
+  expect behind <= @history_size
+  expect reader.cursor.totals == reader.view.totals()
+  if reader.cursor.is_done() {
+    expect reader.owed == [] and reader.reported_ns == reader.view.charged_ns
+    reader.needs_from = reader.view.entries_used
+  }
+
+  @readers[id] = reader
+}
+
+fn World.poll(edit self, edit reader: Reader) {
+  // A cursor can be done without ever having been read.
+  expect reader.owed == []
+  @table.poll(edit reader.cursor)
+  @model.touched_since_view.clear()
+  reader.owed = plain_changes(reader.view.tasks, @model.tasks)
+  reader.view = @model
+}
+
+fn World.read(edit self, edit reader: Reader, room: Int, max_steps: Int) {
+  records = read_some(@table, edit reader.cursor, room, max_steps)
+  expect records.size <= max_steps
+  for record in records {
+    index = reader.owed.find(record) else panic("{record} isn't owed, or came twice")
+    _ = reader.owed.swap_remove(index)
+    reader.reported_ns += record.cpu_delta_ns
+    @records_read += 1
+  }
+}
+
+// Lets the table rest until every reader has seen all that happened.
+fn World.settle(edit self) {
+  for id in @readers.keys() {
+    while @readers[id].view.tasks != @model.tasks or not @readers[id].cursor.is_done() {
+      @advance(id, 4, 16)
+    }
+
+    expect @readers[id].reported_ns == @table.totals.cpu_ns
+  }
+}
+
+test "the table agrees with the plain version" (
+  steps: List<Step>,
+  max_tasks: Amount,
+  bits: Amount,
+) {
+  var world = World.new(max_tasks, 1 << (bits - 1))
+  for step in steps { world.take_step(step) }
+  world.settle()
+}
+
+const small_steps: List<Step> = [
+  :spawn(0),
+  :change(1, :charge(1)),
+  :change(0, :exit(0)),
+  :advance(0, 1, 1),
+  :advance(1, 6, 6),
+]
+
+fn try_all(world: World, depth: Int) {
+  if depth == 0 {
+    var settled = copy world
+    return settled.settle()
+  }
+
+  for step in small_steps {
+    var next = copy world
+    next.take_step(step)
+    try_all(next, depth - 1)
+  }
+}
+
+test "it agrees for every order of seven steps on a tiny table" {
+  set_time_limit(120s)
+  var world = World.new(2, each(1, 2, 4))
+  world.take_step(:spawn(0))
+  try_all(world, 7)
+}
+
+// Reader 0 is quick, reader 1 is slower, and reader 2 often falls behind.
+fn random_step(edit rng: random.Rng) -> Step {
+  pick = u8(rng.below(256))
+  match rng.below(100) {
+    0..=11 => :spawn(pick)
+    12..=21 => :change(pick, :exit(i32(rng.below(3))))
+    22..=37 => :change(pick, :charge(u8(rng.below(4))))
+    38..=43 => :change(pick, :set_state(if rng.below(2) == 0 { :running } else { :sleeping }))
+    44..=47 => :change(pick, :set_memory(u8(rng.below(2))))
+    48..=49 => :change(pick, :adopt)
+    50..=79 => :advance(0, 6, 6)
+    80..=95 => :advance(1, 1 + rng.below(6), 1 + rng.below(6))
+    else => :advance(2, 1 + rng.below(6), 1 + rng.below(6))
+  }
+}
+
+test "it agrees over long runs, in which the ring wraps and readers start over" {
+  set_time_limit(120s)
+  var world = World.new(each(3, 12), each(4, 16, 64)), rng = random.new(each(1, 2, 3))
+  for _ in 0..3000 { world.take_step(random_step(edit rng)) }
+  world.settle()
+  expect world.restarts > 0 and world.records_read > 300
+}
