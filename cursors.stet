@@ -55,6 +55,8 @@ fn Cursor.oldest_needed(self) -> Position {
 
 // Starts a snapshot of the table as it stands now. Nothing is copied.
 pub fn TaskTable.open(edit self) -> Cursor {
+  claim never allocates
+
   pass = Pass.snapshot(Listing { slot_count: @slots_used })
   Cursor { totals: @totals, view: @history.take_view(), pass }
 }
@@ -62,6 +64,8 @@ pub fn TaskTable.open(edit self) -> Cursor {
 // Moves a cursor that's done on to the table as it stands now. Reading it then gives one record for
 // each task that differs from its last view, in the order of their first changes.
 pub fn TaskTable.poll(edit self, edit cursor: Cursor) fails ReadError {
+  claim never allocates
+
   if not @history.reaches(cursor.oldest_needed()) { fail :start_over }
   if not cursor.is_done() { fail :unfinished }
   pass = Pass.poll(Changes { since: cursor.view, at: cursor.view })
@@ -76,6 +80,11 @@ pub fn TaskTable.read(
   edit buffer: [u8],
   max_steps: MaxSteps = default_max_steps,
 ) -> Size fails ReadError {
+  claim never allocates
+  claim cost.steps() <= max_steps
+  claim if succeeds { result % record_size == 0 and result <= buffer.size }
+  claim if fails { identical(cursor, old cursor) and buffer == old buffer }
+
   if buffer.size < record_size { fail :buffer_too_small }
   if not @history.reaches(cursor.oldest_needed()) { fail :start_over }
 

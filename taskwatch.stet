@@ -4,6 +4,8 @@ pub module
 
 part cursors, history, records
 
+import cost
+
 // This is kernel code, so a release has to prove each index and sum.
 must only panic explicitly
 
@@ -61,12 +63,20 @@ pub type TaskTable {
     every j in @totals.alive..i { @vacant[i] != @vacant[j] }
   }
 
+  // No processor time appears or vanishes, even when a task exits.
+  claim every pub method except [charge] { @totals.cpu_ns == old @totals.cpu_ns }
+
+  // No call but a read runs a loop, so none gets slower with more tasks, history or readers.
+  claim every pub method except [read] { cost.steps() <= 0 }
+
 spec fn live_cpu_ns(status: Status) -> Int {
   if status.is_alive() { status.cpu_ns } else { 0 }
 }
 
 // Allocates all the memory that the table will ever use.
 pub fn TaskTable.new(max_tasks: MaxTasks, history_size: HistorySize) -> TaskTable {
+  claim result.slots.size == max_tasks and result.totals == Totals {}
+
   TaskTable {
     slots: List.filled(max_tasks, never_used),
     history: History.new(history_size),
@@ -86,6 +96,12 @@ pub fn TaskTable.status(self, task: Task) -> Status? {
 // Adds a runnable task that has used no processor time yet.
 pub fn TaskTable.spawn(edit self, parent: Task? = none, memory_bytes: u64 = 0) -> Task
     fails Refusal {
+  spec has_dead_parent = parent is some(task) and not (old self).is_alive(task)
+
+  claim never allocates
+  claim fails == (old @totals.alive == @slots.size or has_dead_parent)
+  claim if succeeds { @is_alive(result) } else { identical(self, old self) }
+
   if parent is some(task) and not @is_alive(task) { fail :no_such_parent }
   slot = @vacant.get(@totals.alive) else fail :table_full
   id = @last_id.checked_add(1) else panic("2^64 tasks would take centuries to spawn")
@@ -100,23 +116,44 @@ pub fn TaskTable.spawn(edit self, parent: Task? = none, memory_bytes: u64 = 0) -
 
 // Adds to the processor time that a task has used.
 pub fn TaskTable.charge(edit self, task: Task, cpu_ns: u64) fails Refusal {
+  claim never allocates
+  claim succeeds == ((old self).is_alive(task) and old @totals.cpu_ns + cpu_ns < 1 << 64)
+  claim if succeeds {
+    @totals.cpu_ns == old @totals.cpu_ns + cpu_ns
+  } else {
+    identical(self, old self)
+  }
+
   status = @status(task) else fail :no_such_task
   @totals.cpu_ns = @totals.cpu_ns.checked_add(cpu_ns) else fail :cpu_overflow
   @history.overwrite(edit @slots, task.slot, Status { ..status, cpu_ns: status.cpu_ns + cpu_ns })
 }
 
 pub fn TaskTable.set_state(edit self, task: Task, state: LiveState) fails Refusal {
+  claim never allocates
+  claim succeeds == (old self).is_alive(task)
+  claim if fails { identical(self, old self) }
+
   status = @status(task) else fail :no_such_task
   @history.overwrite(edit @slots, task.slot, Status { ..status, state })
 }
 
 pub fn TaskTable.set_memory(edit self, task: Task, memory_bytes: u64) fails Refusal {
+  claim never allocates
+  claim succeeds == (old self).is_alive(task)
+  claim if fails { identical(self, old self) }
+
   status = @status(task) else fail :no_such_task
   @history.overwrite(edit @slots, task.slot, Status { ..status, memory_bytes })
 }
 
 // Has an older task adopt this one, as init adopts an orphan.
 pub fn TaskTable.set_parent(edit self, task: Task, parent: Task) fails Refusal {
+  claim never allocates
+  claim succeeds
+    == ((old self).is_alive(task) and (old self).is_alive(parent) and parent.id < task.id)
+  claim if fails { identical(self, old self) }
+
   status = @status(task) else fail :no_such_task
   if not @is_alive(parent) { fail :no_such_parent }
 
@@ -127,6 +164,10 @@ pub fn TaskTable.set_parent(edit self, task: Task, parent: Task) fails Refusal {
 
 // Ends a task, and frees its slot at once. Its children are left as they are.
 pub fn TaskTable.exit(edit self, task: Task, code: i32 = 0) fails Refusal {
+  claim never allocates
+  claim succeeds == (old self).is_alive(task)
+  claim if succeeds { not @is_alive(task) } else { identical(self, old self) }
+
   status = @status(task) else fail :no_such_task
   @history.overwrite(edit @slots, task.slot, Status { ..status, state: :exited(code) })
   @totals.exited_cpu_ns += status.cpu_ns
