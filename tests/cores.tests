@@ -1,0 +1,67 @@
+// A kernel and its monitors on several cores, which share the table under a lock.
+import cores
+import taskwatch { BadRecord, Cursor, ReadError, Record, Refusal, Task, TaskTable }
+import ./helpers { read_some }
+
+locked port Kernel = SharedTable { spawn, charge, exit, open, poll, read, cpu_ns }
+
+type SharedTable { table: TaskTable }
+
+fn SharedTable.spawn(edit self) -> Task fails Refusal { @table.spawn() }
+fn SharedTable.charge(edit self, task: Task, ns: u64) fails Refusal { @table.charge(task, ns) }
+fn SharedTable.exit(edit self, task: Task) fails Refusal { @table.exit(task) }
+fn SharedTable.open(edit self) -> Cursor { @table.open() }
+fn SharedTable.poll(edit self, edit cursor: Cursor) fails ReadError { @table.poll(edit cursor) }
+
+fn SharedTable.read(self, edit cursor: Cursor) -> List<Record> fails ReadError | BadRecord {
+  read_some(@table, edit cursor, 1)
+}
+
+fn SharedTable.cpu_ns(self) -> u64 { @table.totals.cpu_ns }
+
+fn run_jobs() {
+  for _ in 0..3 {
+    job = Kernel.spawn()
+    Kernel.charge(job, 3)
+    Kernel.charge(job, 4)
+    Kernel.exit(job)
+  }
+}
+
+// Takes a snapshot and three polls, and checks that each one accounts for every task and all time.
+fn watch() {
+  var cursor = Kernel.open()
+  var reported_ns = cursor.totals.exited_cpu_ns, alive = Set<u64>()
+  for round in 0..4 {
+    if round > 0 { Kernel.poll(edit cursor) }
+    while not cursor.is_done() {
+      for record in Kernel.read(edit cursor) {
+        expect alive.has(record.status.id) == (record.event is :changed | :exited)
+        reported_ns += record.cpu_delta_ns
+        if record.status.is_alive() {
+          alive.add(record.status.id)
+        } else {
+          expect record.status.cpu_ns == 7
+          _ = alive.swap_remove(record.status.id)
+        }
+      }
+    }
+
+    expect reported_ns == cursor.totals.cpu_ns and alive.size == cursor.totals.alive
+  }
+}
+
+test "monitors' totals add up while other cores run jobs" {
+  // These jobs make 24 changes, so only the smaller history can fill.
+  history_size = each(2, 32)
+  with Kernel = SharedTable { table: TaskTable.new(2, history_size) } {
+    simulate(only: [], () => {
+      _ = cores.map([0, 1, 2, 3], core => {
+        if core < 2 { return run_jobs() }
+        watch() catch :start_over { expect history_size == 2 }
+      })
+    })
+
+    expect Kernel.cpu_ns() == 42
+  }
+}
