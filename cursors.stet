@@ -7,6 +7,9 @@ pub type MaxSteps = Int where it >= 1
 
 pub const default_max_steps: MaxSteps = 1024
 
+// Links lead anywhere, so in a large table each would be a cache miss unless it was fetched early.
+const prefetch_distance = 16
+
 pub type ReadError = start_over | buffer_too_small | unfinished
 
 ReadError is Shown {
@@ -112,6 +115,10 @@ fn TaskTable.step(self, edit cursor: Cursor) -> Record? {
 fn TaskTable.list_step(self, edit listing: Listing, view: Position) -> Record? {
   require listing.slot < listing.slot_count
 
+  if @slots.get(listing.slot + prefetch_distance) is some(ahead) and ahead.previous >= view {
+    @history.prefetch(ahead.previous)
+  }
+
   version = if listing.walk is some(at) { @history.at(at).version } else { @current(listing.slot) }
   if version.previous >= view {
     listing.walk = version.previous
@@ -127,6 +134,15 @@ fn TaskTable.list_step(self, edit listing: Listing, view: Position) -> Record? {
 // Goes forward one version of a task, or reports the task if that reaches the view's version.
 fn TaskTable.poll_step(self, edit changes: Changes, view: Position) -> Record? {
   require changes.at < view
+
+  if changes.at < view - prefetch_distance {
+    ahead = @history.at(changes.at + prefetch_distance)
+    if ahead.next == not_saved {
+      @slots.prefetch(ahead.slot)
+    } else {
+      @history.prefetch(ahead.next)
+    }
+  }
 
   first = @history.at(changes.at)
   before = first.version.status

@@ -44,6 +44,8 @@ fn History.reaches(self, position: Position) -> Bool { position >= @end - @ring.
 
 fn History.at(self, position: Position) -> edit Entry { @ring[position & (@ring.size - 1)] }
 
+fn History.prefetch(self, position: Position) { @ring.prefetch(position & (@ring.size - 1)) }
+
 // From now on, each slot's version is saved before it's first overwritten.
 fn History.take_view(edit self) -> Position {
   @newest_view = @end
