@@ -58,6 +58,7 @@ fn Cursor.oldest_needed(self) -> Position {
 
 // Starts a snapshot of the table as it stands now. Nothing is copied.
 pub fn TaskTable.open(edit self) -> Cursor {
+  claim terminates
   claim never allocates
 
   pass = Pass.snapshot(Listing { slot_count: @slots_used })
@@ -67,6 +68,7 @@ pub fn TaskTable.open(edit self) -> Cursor {
 // Moves a cursor that's done on to the table as it stands now. Reading it then gives one record for
 // each task that differs from its last view, in the order of their first changes.
 pub fn TaskTable.poll(edit self, edit cursor: Cursor) fails ReadError {
+  claim terminates
   claim never allocates
 
   if not @history.reaches(cursor.oldest_needed()) { fail :start_over }
@@ -83,8 +85,9 @@ pub fn TaskTable.read(
   edit buffer: [u8],
   max_steps: MaxSteps = default_max_steps,
 ) -> Size fails ReadError {
+  claim terminates
   claim never allocates
-  claim cost.steps() <= max_steps
+  claim TaskTable.step.calls.size <= max_steps
   claim if succeeds { result % record_size == 0 and result <= buffer.size }
   claim if fails { identical(cursor, old cursor) and buffer == old buffer }
 

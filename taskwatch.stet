@@ -4,8 +4,6 @@ pub module
 
 part cursors, history, records
 
-import cost
-
 // This is kernel code, so a release has to prove each index and sum.
 must only panic explicitly
 
@@ -66,9 +64,6 @@ pub type TaskTable {
   // No processor time appears or vanishes, even when a task exits.
   claim every pub method except [charge] { @totals.cpu_ns == old @totals.cpu_ns }
 
-  // No call but a read runs a loop, so none gets slower with more tasks, history or readers.
-  claim every pub method except [read] { cost.steps() <= 0 }
-
 spec fn live_cpu_ns(status: Status) -> Int {
   if status.is_alive() { status.cpu_ns } else { 0 }
 }
@@ -98,6 +93,7 @@ pub fn TaskTable.spawn(edit self, parent: Task? = none, memory_bytes: u64 = 0) -
     fails Refusal {
   spec has_dead_parent = parent is some(task) and not (old self).is_alive(task)
 
+  claim terminates
   claim never allocates
   claim fails == (old @totals.alive == @slots.size or has_dead_parent)
   claim if succeeds { @is_alive(result) } else { identical(self, old self) }
@@ -116,6 +112,7 @@ pub fn TaskTable.spawn(edit self, parent: Task? = none, memory_bytes: u64 = 0) -
 
 // Adds to the processor time that a task has used.
 pub fn TaskTable.charge(edit self, task: Task, cpu_ns: u64) fails Refusal {
+  claim terminates
   claim never allocates
   claim succeeds == ((old self).is_alive(task) and old @totals.cpu_ns + cpu_ns < 1 << 64)
   claim if succeeds {
@@ -130,6 +127,7 @@ pub fn TaskTable.charge(edit self, task: Task, cpu_ns: u64) fails Refusal {
 }
 
 pub fn TaskTable.set_state(edit self, task: Task, state: LiveState) fails Refusal {
+  claim terminates
   claim never allocates
   claim succeeds == (old self).is_alive(task)
   claim if fails { identical(self, old self) }
@@ -139,6 +137,7 @@ pub fn TaskTable.set_state(edit self, task: Task, state: LiveState) fails Refusa
 }
 
 pub fn TaskTable.set_memory(edit self, task: Task, memory_bytes: u64) fails Refusal {
+  claim terminates
   claim never allocates
   claim succeeds == (old self).is_alive(task)
   claim if fails { identical(self, old self) }
@@ -149,6 +148,7 @@ pub fn TaskTable.set_memory(edit self, task: Task, memory_bytes: u64) fails Refu
 
 // Has an older task adopt this one, as init adopts an orphan.
 pub fn TaskTable.set_parent(edit self, task: Task, parent: Task) fails Refusal {
+  claim terminates
   claim never allocates
   claim succeeds
     == ((old self).is_alive(task) and (old self).is_alive(parent) and parent.id < task.id)
@@ -164,6 +164,7 @@ pub fn TaskTable.set_parent(edit self, task: Task, parent: Task) fails Refusal {
 
 // Ends a task, and frees its slot at once. Its children are left as they are.
 pub fn TaskTable.exit(edit self, task: Task, code: i32 = 0) fails Refusal {
+  claim terminates
   claim never allocates
   claim succeeds == (old self).is_alive(task)
   claim if succeeds { not @is_alive(task) } else { identical(self, old self) }

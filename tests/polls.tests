@@ -126,3 +126,20 @@ test "a poll doesn't need the history that it has already read" {
   expect read_rest(table, edit late) fails :start_over
   expect ids(poll_all(edit table, edit cursor)) == [5, 6, 7]
 }
+
+test "a poll's read stops after its steps, even partway through one task's versions" {
+  var table = TaskTable.new(1, 128)
+  task = table.spawn()
+  var cursor = caught_up(edit table)
+  for _ in 0..101 {
+    _ = table.open()
+    table.charge(task, 1)
+  }
+
+  table.poll(edit cursor)
+  for _ in 0..10 {
+    expect read_some(table, edit cursor, 8, max_steps: 10).is_empty()
+  }
+
+  expect summary(read_some(table, edit cursor, 8, max_steps: 1)) == [(:changed, 1, 101)]
+}
