@@ -4,7 +4,7 @@
 - **Who adopts an orphan?** SPEC.md doesn't say. The table leaves that to the kernel, so a child
   names its dead parent until the kernel calls `set_parent`.
 - **Which reader is "the oldest"?** Here it's the one that's furthest behind in the history, and not
-  the one that opened first. A reader that keeps up is never told to start over.
+  the one that opened first. One that stays within `history_size` entries never has to start over.
 - **How can totals be complete if a snapshot lists only live tasks?** A cursor also carries the
   processor time of the tasks that had exited before it was opened. The sum starts from there.
 
@@ -19,3 +19,17 @@
 5. No task is delayed or refused because of a reader.
 6. One read does a bounded amount of work, however large the table and the history are.
 7. A packed record reads back as exactly what was packed.
+
+## Other rules
+- A snapshot's records come in no promised order. A poll's come in the order of each task's first
+  change, so a parent's birth comes before its child's.
+- A task that changed and changed back between two views isn't reported, and setting a field to the
+  value that it has uses no history.
+- An exit is final, with no zombie state. Its record has the task's last parent, time and memory.
+- A new task is runnable. Any live state may follow any other, and a task in any of them may be
+  charged.
+- A spawn is refused if `max_tasks` tasks are alive or its parent isn't. A charge is refused if the
+  total would pass 2^64 - 1 ns, and any change is refused for a task that has exited.
+- A poll is refused with `unfinished` until its cursor is done, and a read with `buffer_too_small`
+  if the buffer has no room for one record. The cursor can still be used after either.
+- `start_over` is final for that cursor, and it's given even if the cursor had nothing left to read.

@@ -1,3 +1,116 @@
 # taskwatch
 A task table for a simulated kernel, which monitors can read in small pieces while tasks are born
-and die.
+and die. A cursor presents the table as it stood when it was opened. Each later poll gives just the
+differences, including tasks that were born and died in between, so totals stay complete.
+
+Add it to a Stet program with `stet add PATH/TO/THIS/FOLDER local/taskwatch`.
+
+```stet
+import local/taskwatch { Cursor, TaskTable, record_size, unpack_all }
+
+fn print_rest(table: TaskTable, edit cursor: Cursor) {
+  var buffer = [u8(0); 64 * record_size]
+  while not cursor.is_done() {  // The kernel may change the table between any two reads.
+    size = table.read(edit cursor, edit buffer)
+    for record in unpack_all(buffer[..size]) {
+      Console.print("{record.status.id} {record.event} +{record.cpu_delta_ns} ns")
+    }
+  }
+}
+
+fn main() {
+  var table = TaskTable.new(max_tasks: 1024, history_size: 4096)
+  shell = table.spawn()
+  var cursor = table.open()
+
+  job = table.spawn(shell)
+  table.charge(job, 300)
+  table.exit(job)
+  print_rest(table, edit cursor)  // 1 listed +0 ns
+
+  table.poll(edit cursor)
+  print_rest(table, edit cursor)  // 2 born_and_exited +300 ns
+}
+```
+
+demo/main.stet is a whole monitor, which keeps a total and starts over when it's told to. Build it
+with `stet build demo/main.stet -o tmp/demo`, and run `tmp/demo`.
+
+## Calls
+| The kernel calls | To |
+|-|-|
+| `spawn(parent, memory_bytes)` | Add a task, and get its `Task` handle. Ids count up from 1 and are never reused. |
+| `charge(task, cpu_ns)` | Add to its processor time. |
+| `set_state`, `set_memory`, `set_parent` | Change its record. A new parent has to be older than its child. |
+| `exit(task, code)` | End it. Its slot is free at once. |
+| `status(task)`, `is_alive(task)`, `totals` | See the table as it is now. |
+
+| A monitor calls | To |
+|-|-|
+| `open()` | Get a `Cursor` on a snapshot. Its records are all `listed`. |
+| `read(edit cursor, edit buffer, max_steps)` | Pack the next records, and get their size in bytes. It takes at most `max_steps` steps, 1024 by default, so it can give 0 bytes before `cursor.is_done()`. |
+| `poll(edit cursor)` | Move a cursor that's done on to the present. It then has one record for each task that was `born`, `changed`, `exited` or `born_and_exited`. |
+
+A cursor is a plain value that the table knows nothing about. There can be any number, none has to
+be closed, and a copy reads the same records again. Use a `Cursor` or a `Task` only with the table
+that it came from, as that isn't checked. To share a table among cores, put it behind a lock, as
+tests/cores.tests does.
+
+**Totals.** Start from `cursor.totals.exited_cpu_ns` at the opening, and add each record's
+`cpu_delta_ns`. Whenever the cursor is done, the sum is `cursor.totals.cpu_ns`, which was the
+kernel's total when the cursor was opened or last polled.
+
+**History.** Old records go in a ring of `history_size` entries, a power of two. A birth uses one
+entry, and so does a task's first change or exit after any reader's `open` or `poll`. So a reader
+that polls often uses up the ring for slower ones. When an entry that a reader needs has been
+overwritten, its `read` and `poll` fail with `ReadError.start_over`. It should then drop what it
+knows, and `open` a new cursor, whose totals include the exits that it missed.
+
+## A packed record
+A record is 48 bytes, and its numbers are little-endian. `Record.unpack` reads one without
+allocating.
+
+| Offset | Type | Field |
+|-:|-|-|
+| 0 | u64 | id |
+| 8 | u64 | parent's id, or 0 for none |
+| 16 | u64 | processor time, in ns |
+| 24 | u64 | the part of that time that this cursor hadn't reported yet |
+| 32 | u64 | memory, in bytes |
+| 40 | i32 | exit code, or 0 while it's alive |
+| 44 | u8 | state: 1 runnable, 2 running, 3 sleeping, 4 blocked, 5 stopped, 6 exited |
+| 45 | u8 | event: 1 listed, 2 born, 3 changed, 4 exited, 5 born and exited |
+| 46 | u16 | 0 |
+
+## Speed
+`new` allocates 52 bytes for each task and 64 for each entry of history. With four million tasks on
+one core of a server, test/scale.stet measured:
+
+| | In table order | At random, while the table changes |
+|-|-:|-:|
+| A change by the kernel | 3 to 13 ns | 100 ns |
+| Reading and unpacking a snapshot's record | 4 ns | 14 ns |
+| Reading and unpacking a poll's record | 7 ns | 17 ns |
+
+## What's proved
+- No reader can block or refuse a task. The kernel's calls always end and allocate nothing, whether
+  one succeeds doesn't depend on the history, and one that's refused changes nothing.
+- `open`, `poll` and `read` always end and allocate nothing, and a read takes at most `max_steps`
+  steps. One that fails leaves its cursor and buffer as they were.
+- The kernel's total processor time changes only by what's charged, and always equals the live
+  tasks' time plus `exited_cpu_ns`.
+- A packed record reads back as exactly what was packed, and no bytes can make `Record.unpack` panic.
+- No index or sum goes out of range, apart from four checks at run time, which panic: that a
+  cursor's slot is in this table, that a task's time hasn't fallen, and that the counts of births
+  and of saved entries fit in 64 bits.
+
+## What's only tested
+- A snapshot lists each task that was alive at its opening exactly once, and no others.
+- A poll reports each difference exactly once, and the reported times add up to the kernel's total.
+- A reader is told to start over when history that it needs is gone, and not before.
+- A step of a read follows at most one link. A step, `open`, `poll` and the kernel's calls have no
+  loops, so each takes constant time, but that's only been timed.
+
+The tests compare these with a plain version that copies the whole table for each view: on generated
+steps, on every order of seven steps in a tiny table, and on long random runs. Others share a table
+among simulated cores, and fill one with four million tasks.
