@@ -7,6 +7,8 @@ import ./helpers { read_some }
 data Model {
   // The task whose id is n is at n - 1.
   tasks: List<Status> = [],
+  // The task's id, for each birth and each real change, in order.
+  journal: List<u64> = [],
   charged_ns: u64 = 0,
   // By the README's rule, each birth uses an entry, and so does a task's first change after a view.
   entries_used: Int = 0,
@@ -19,6 +21,7 @@ fn Model.put(edit self, status: Status) {
   index = Int(status.id) - 1
   if @tasks.get(index) == status { return }
   if index == @tasks.size { @tasks.push(status) } else { @tasks[index] = status }
+  @journal.push(status.id)
   if not @touched_since_view.has(status.id) { @entries_used += 1 }
   @touched_since_view.add(status.id)
 }
@@ -50,6 +53,12 @@ fn plain_changes(before: [Status], after: [Status]) -> List<Record> {
   }
 
   records
+}
+
+fn plain_poll(before: Model, after: Model) -> List<Record> {
+  journal = after.journal[before.journal.size..]
+  plain_changes(before.tasks, after.tasks)
+    .sorted_by(record => journal.find(record.status.id) else panic("{record} never changed"))
 }
 
 data Reader {
@@ -185,19 +194,42 @@ fn World.poll(edit self, edit reader: Reader) {
   expect reader.owed == []
   @table.poll(edit reader.cursor)
   @model.touched_since_view.clear()
-  reader.owed = plain_changes(reader.view.tasks, @model.tasks)
+  reader.owed = plain_poll(reader.view, @model)
   reader.view = @model
 }
 
 fn World.read(edit self, edit reader: Reader, room: Int, max_steps: Int) {
+  var stepper = copy reader.cursor
   records = read_some(@table, edit reader.cursor, room, max_steps)
   expect records.size <= max_steps
+  expect records == read_step_by_step(@table, edit stepper, room, max_steps)
+  expect reader.cursor.is_done() == stepper.is_done()
   for record in records {
     index = reader.owed.find(record) else panic("{record} isn't owed, or came twice")
-    _ = reader.owed.swap_remove(index)
+
+    // Only a snapshot's records may come in any order.
+    expect index == 0 or record.event == :listed
+    _ = reader.owed.remove(index)
     reader.reported_ns += record.cpu_delta_ns
     @records_read += 1
   }
+}
+
+// A read has to get as far as this does, and no further.
+fn read_step_by_step(
+  table: TaskTable,
+  edit cursor: Cursor,
+  room: Int,
+  max_steps: Int,
+) -> List<Record> {
+  var records = List<Record>()
+  for _ in 0..max_steps {
+    if records.size < room {
+      records.append(read_some(table, edit cursor, 1, max_steps: 1))
+    }
+  }
+
+  records
 }
 
 // Lets the table rest until every reader has seen all that happened.

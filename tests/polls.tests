@@ -143,3 +143,42 @@ test "a poll's read stops after its steps, even partway through one task's versi
 
   expect summary(read_some(table, edit cursor, 8, max_steps: 1)) == [(:changed, 1, 101)]
 }
+
+test "a run of entries that were already reported takes a step for each" {
+  var table = TaskTable.new(2, 128)
+  task = table.spawn()
+  var cursor = caught_up(edit table)
+  for _ in 0..101 {
+    _ = table.open()
+    table.charge(task, 1)
+  }
+
+  _ = table.spawn()
+  table.poll(edit cursor)
+  expect summary(read_some(table, edit cursor, 1)) == [(:changed, 1, 101)]
+  for _ in 0..10 {
+    expect read_some(table, edit cursor, 8, max_steps: 10).is_empty()
+  }
+
+  expect summary(read_some(table, edit cursor, 8, max_steps: 1)) == [(:born, 2, 0)]
+}
+
+test "a refused poll keeps its cursor's totals, and uses up nobody's history" {
+  var table = TaskTable.new(1, 2)
+  task = table.spawn()
+  var lost = caught_up(edit table)
+  for _ in 0..3 {
+    table.charge(task, 1)
+    _ = table.open()
+  }
+
+  var unfinished = table.open()
+  for _ in 0..10 {
+    table.charge(task, 1)
+    expect table.poll(edit lost) fails :start_over
+    expect table.poll(edit unfinished) fails :unfinished
+  }
+
+  expect lost.totals.cpu_ns == 0 and unfinished.totals.cpu_ns == 3
+  expect summary(read_rest(table, edit unfinished)) == [(:listed, 1, 3)]
+}

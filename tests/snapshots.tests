@@ -123,3 +123,30 @@ test "a read fills only whole records, and needs room for one" {
   expect buffer[record_size..].all(byte => byte == 0xaa)
   expect ids(read_rest(table, edit cursor)) == [2]
 }
+
+test "a run of vacant slots takes a step for each" {
+  var table = TaskTable.new(101, 1)
+  tasks = List.filled_by(101, _ => table.spawn())
+  for task in tasks[..100] { table.exit(task) }
+  var cursor = table.open()
+  for _ in 0..10 {
+    expect read_some(table, edit cursor, 8, max_steps: 10).is_empty()
+  }
+
+  expect ids(read_some(table, edit cursor, 8, max_steps: 1)) == [101] and cursor.is_done()
+}
+
+test "a read goes on until its buffer is full, its steps are used or its cursor is done" {
+  var table = TaskTable.new(3000, 1)
+  for _ in 0..3000 { _ = table.spawn() }
+  var cursor = table.open()
+  (room, max_steps, count) = each((2000, 5000, 2000), (5000, 2000, 2000), (5000, 5000, 3000))
+  expect read_some(table, edit cursor, room, max_steps).size == count
+}
+
+test "a read takes 1024 steps unless it's told otherwise" {
+  var table = TaskTable.new(1025, 1)
+  for _ in 0..1025 { _ = table.spawn() }
+  var cursor = table.open(), buffer = List.filled(1025 * record_size, u8(0))
+  expect table.read(edit cursor, edit buffer) == 1024 * record_size
+}
