@@ -56,10 +56,18 @@ fn Cursor.oldest_needed(self) -> Position {
   }
 }
 
+// How many entries have been saved since the oldest one that the cursor may still need.
+spec fn TaskTable.lag(self, cursor: Cursor) -> Int {
+  @history.end - if cursor.pass is :poll(changes) { changes.at } else { cursor.view }
+}
+
+spec fn TaskTable.has_lost(self, cursor: Cursor) -> Bool { @lag(cursor) > @history.ring.size }
+
 // Starts a snapshot of the table as it stands now. Nothing is copied.
 pub fn TaskTable.open(edit self) -> Cursor {
   claim terminates
   claim never allocates
+  claim result.totals == @totals and @lag(result) == 0
 
   pass = Pass.snapshot(Listing { slot_count: @slots_used })
   Cursor { totals: @totals, view: @history.take_view(), pass }
@@ -70,6 +78,13 @@ pub fn TaskTable.open(edit self) -> Cursor {
 pub fn TaskTable.poll(edit self, edit cursor: Cursor) fails ReadError {
   claim terminates
   claim never allocates
+  claim (fails :start_over) == (old self).has_lost(old cursor)
+  claim succeeds == ((old cursor).is_done() and not (old self).has_lost(old cursor))
+  claim never fails :buffer_too_small
+  claim if succeeds { cursor.totals == @totals }
+
+  // A refused poll loses nothing for this reader, and uses up no history for the others.
+  claim if fails { identical(cursor, old cursor) and identical(self, old self) }
 
   if not @history.reaches(cursor.oldest_needed()) { fail :start_over }
   if not cursor.is_done() { fail :unfinished }
@@ -88,8 +103,18 @@ pub fn TaskTable.read(
   claim terminates
   claim never allocates
   claim TaskTable.step.calls.size <= max_steps
-  claim if succeeds { result % record_size == 0 and result <= buffer.size }
+  claim (fails :buffer_too_small) == (buffer.size < record_size)
+  claim (fails :start_over) == (buffer.size >= record_size and @has_lost(old cursor))
+  claim never fails :unfinished
   claim if fails { identical(cursor, old cursor) and buffer == old buffer }
+  claim cursor.totals == (old cursor).totals
+  claim if succeeds { result % record_size == 0 and result <= buffer.size }
+  claim if succeeds { buffer[result..] == (old buffer)[result..] }
+
+  // It only stops when it has to.
+  claim if succeeds {
+    cursor.is_done() or buffer.size - result < record_size or TaskTable.step.calls.size == max_steps
+  }
 
   if buffer.size < record_size { fail :buffer_too_small }
   if not @history.reaches(cursor.oldest_needed()) { fail :start_over }

@@ -64,13 +64,21 @@ pub type TaskTable {
   // No processor time appears or vanishes, even when a task exits.
   claim every pub method except [charge] { @totals.cpu_ns == old @totals.cpu_ns }
 
+  // The table and its history keep their sizes, and no call uses more than one entry.
+  claim every pub method {
+    @slots.size == old @slots.size
+      and @history.ring.size == old @history.ring.size
+      and old @history.end <= @history.end <= old @history.end + 1
+  }
+
 spec fn live_cpu_ns(status: Status) -> Int {
   if status.is_alive() { status.cpu_ns } else { 0 }
 }
 
 // Allocates all the memory that the table will ever use.
 pub fn TaskTable.new(max_tasks: MaxTasks, history_size: HistorySize) -> TaskTable {
-  claim result.slots.size == max_tasks and result.totals == Totals {}
+  claim result.slots.size == max_tasks and result.history.ring.size == history_size
+  claim result.totals == Totals {}
 
   TaskTable {
     slots: List.filled(max_tasks, never_used),
