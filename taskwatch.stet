@@ -64,6 +64,11 @@ pub type TaskTable {
   // No processor time appears or vanishes, even when a task exits.
   claim every pub method except [charge] { @totals.cpu_ns == old @totals.cpu_ns }
 
+  // A monitor never changes a task.
+  claim every pub method except [spawn, charge, set_state, set_memory, set_parent, exit] {
+    identical(@slots, old @slots)
+  }
+
   // The table and its history keep their sizes, and no call uses more than one entry.
   claim every pub method {
     @slots.size == old @slots.size
@@ -73,6 +78,12 @@ pub type TaskTable {
 
 spec fn live_cpu_ns(status: Status) -> Int {
   if status.is_alive() { status.cpu_ns } else { 0 }
+}
+
+// This task has this status now, and every other is as it was in `before`.
+spec fn TaskTable.differs_by(self, before: TaskTable, task: Task, status: Status) -> Bool {
+  @status(task) == (if status.is_alive() { some(status) } else { none })
+    and every other: Task { other == task or @status(other) == before.status(other) }
 }
 
 // Allocates all the memory that the table will ever use.
@@ -105,6 +116,11 @@ pub fn TaskTable.spawn(edit self, parent: Task? = none, memory_bytes: u64 = 0) -
   claim never allocates
   claim fails == (old @totals.alive == @slots.size or has_dead_parent)
   claim if succeeds { @is_alive(result) } else { identical(self, old self) }
+  claim if succeeds {
+    id = result.id
+    born = Status { id, parent: parent?.id else 0, state: :runnable, cpu_ns: 0, memory_bytes }
+    id == old @last_id + 1 and @last_id == id and @differs_by(old self, result, born)
+  }
 
   if parent is some(task) and not @is_alive(task) { fail :no_such_parent }
   slot = @vacant.get(@totals.alive) else fail :table_full
@@ -129,6 +145,10 @@ pub fn TaskTable.charge(edit self, task: Task, cpu_ns: u64) fails Refusal {
     identical(self, old self)
   }
 
+  claim if succeeds and (old self).status(task) is some(was) {
+    @differs_by(old self, task, Status { ..was, cpu_ns: u64(was.cpu_ns + cpu_ns) })
+  }
+
   status = @status(task) else fail :no_such_task
   @totals.cpu_ns = @totals.cpu_ns.checked_add(cpu_ns) else fail :cpu_overflow
   @history.overwrite(edit @slots, task.slot, Status { ..status, cpu_ns: status.cpu_ns + cpu_ns })
@@ -139,6 +159,9 @@ pub fn TaskTable.set_state(edit self, task: Task, state: LiveState) fails Refusa
   claim never allocates
   claim succeeds == (old self).is_alive(task)
   claim if fails { identical(self, old self) }
+  claim if succeeds and (old self).status(task) is some(was) {
+    @differs_by(old self, task, Status { ..was, state })
+  }
 
   status = @status(task) else fail :no_such_task
   @history.overwrite(edit @slots, task.slot, Status { ..status, state })
@@ -149,6 +172,9 @@ pub fn TaskTable.set_memory(edit self, task: Task, memory_bytes: u64) fails Refu
   claim never allocates
   claim succeeds == (old self).is_alive(task)
   claim if fails { identical(self, old self) }
+  claim if succeeds and (old self).status(task) is some(was) {
+    @differs_by(old self, task, Status { ..was, memory_bytes })
+  }
 
   status = @status(task) else fail :no_such_task
   @history.overwrite(edit @slots, task.slot, Status { ..status, memory_bytes })
@@ -161,6 +187,9 @@ pub fn TaskTable.set_parent(edit self, task: Task, parent: Task) fails Refusal {
   claim succeeds
     == ((old self).is_alive(task) and (old self).is_alive(parent) and parent.id < task.id)
   claim if fails { identical(self, old self) }
+  claim if succeeds and (old self).status(task) is some(was) {
+    @differs_by(old self, task, Status { ..was, parent: parent.id })
+  }
 
   status = @status(task) else fail :no_such_task
   if not @is_alive(parent) { fail :no_such_parent }
@@ -176,6 +205,9 @@ pub fn TaskTable.exit(edit self, task: Task, code: i32 = 0) fails Refusal {
   claim never allocates
   claim succeeds == (old self).is_alive(task)
   claim if succeeds { not @is_alive(task) } else { identical(self, old self) }
+  claim if succeeds and (old self).status(task) is some(was) {
+    @differs_by(old self, task, Status { ..was, state: :exited(code) })
+  }
 
   status = @status(task) else fail :no_such_task
   @history.overwrite(edit @slots, task.slot, Status { ..status, state: :exited(code) })
