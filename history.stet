@@ -32,11 +32,27 @@ const never_used = Version {
 // slot's versions back by `previous`, and polls follow a task's forward by `next`.
 type Entry { version: Version, slot: u32, next: Position = not_saved }
 
-type History { ring: List<Entry>, end: Position = 0, newest_view: Position = 0 }
-  where ring.size.is_power_of_two()
+type History {
+  ring: List<Entry>,
+  end: Position = 0,
+  newest_view: Position = 0,
+  ledger: ProofOnly<Ledger>,
+} where ring.size.is_power_of_two()
 
-fn History.new(size: HistorySize) -> History {
-  History { ring: List.filled(size, Entry { version: never_used, slot: 0 }) }
+// Code can't compare ledgers, which only proofs keep.
+History is Equal {
+  fn equals(self, other: History) -> Bool {
+    @ring == other.ring and @end == other.end and @newest_view == other.newest_view
+  }
+}
+
+fn History.new(size: HistorySize, slots: [Version]) -> History {
+  proved require every slot in slots { slot == never_used }
+
+  History {
+    ring: List.filled(size, Entry { version: never_used, slot: 0 }),
+    ledger: proof_only(Ledger { slots }),
+  }
 }
 
 // Whether everything that was saved from this position on is still in the ring.
@@ -58,6 +74,7 @@ fn History.take_view(edit self) -> Position {
 // the exit record of the task before it, which no view may ever have seen alive.
 fn History.overwrite(edit self, edit slots: [Version], slot: u32, status: Status) {
   require slot < slots.size
+  proved require @ledger.slots == slots and @ledger.allows(slot, status)
 
   edit current = slots[slot]
   is_birth = not current.status.is_alive()
@@ -66,6 +83,7 @@ fn History.overwrite(edit self, edit slots: [Version], slot: u32, status: Status
   }
 
   current.status = status
+  @ledger = proof_only(@ledger.with_version(slot, current))
 }
 
 fn History.save(edit self, version: Version, slot: u32) -> Position {
