@@ -74,16 +74,20 @@ fn History.take_view(edit self) -> Position {
 // the exit record of the task before it, which no view may ever have seen alive.
 fn History.overwrite(edit self, edit slots: [Version], slot: u32, status: Status) {
   require slot < slots.size
-  proved require @ledger.slots == slots and @ledger.allows(slot, status)
+  proved require @ledger.slots == slots
+    and @ledger.changes.size == @end
+    and @ledger.allows(slot, status)
 
   edit current = slots[slot]
   is_birth = not current.status.is_alive()
   if is_birth or (current.previous < @newest_view and status != current.status) {
     current.previous = @save(current, slot)
+    @ledger = proof_only(@ledger.with_saved_change(slot, status))
+  } else {
+    @ledger = proof_only(@ledger.with_unsaved_change(slot, status))
   }
 
   current.status = status
-  @ledger = proof_only(@ledger.with_version(slot, current))
 }
 
 fn History.save(edit self, version: Version, slot: u32) -> Position {

@@ -49,6 +49,7 @@ pub type TaskTable {
 }
   // The ledger is up to date.
   claim @history.ledger.slots == @slots and @history.ledger.tasks.size == @last_id
+  claim @history.ledger.changes.size == @history.end
   claim @slots_used <= @slots.size and every home in @history.ledger.homes { home < @slots_used }
 
   // The totals agree with the tasks.
