@@ -74,9 +74,15 @@ fn History.take_view(edit self) -> Position {
 // the exit record of the task before it, which no view may ever have seen alive.
 fn History.overwrite(edit self, edit slots: [Version], slot: u32, status: Status) {
   require slot < slots.size
-  proved require @ledger.slots == slots
-    and @ledger.changes.size == @end
-    and @ledger.allows(slot, status)
+  proved require @matches_ledger() and @ledger.slots == slots and @ledger.allows(slot, status)
+
+  claim slots == (old slots).with_item_at(slot, Version { status, previous: slots[slot].previous })
+  claim @matches_ledger() and @ledger.slots == slots
+  claim @ledger.tasks == put((old @ledger).tasks, status.id, status)
+  claim @ledger.homes == put((old @ledger).homes, status.id, Int(slot))
+  claim @ring.size == old @ring.size and @newest_view == old @newest_view
+  claim old @end <= @end <= old @end + 1
+  claim if @ledger.tasks == (old @ledger).tasks { @end == old @end }
 
   edit current = slots[slot]
   is_birth = not current.status.is_alive()

@@ -3,6 +3,7 @@
 pub module
 
 part cursors, history, ledger, records
+part proofs/ring
 
 // This is kernel code, so a release has to prove each index and sum.
 must only panic explicitly
@@ -49,7 +50,7 @@ pub type TaskTable {
 }
   // The ledger is up to date.
   claim @history.ledger.slots == @slots and @history.ledger.tasks.size == @last_id
-  claim @history.ledger.changes.size == @history.end
+  claim @history.matches_ledger()
   claim @slots_used <= @slots.size and every home in @history.ledger.homes { home < @slots_used }
 
   // The totals agree with the tasks.
@@ -74,6 +75,11 @@ pub type TaskTable {
   // A monitor never changes a task.
   claim every pub method except [spawn, charge, set_state, set_memory, set_parent, exit] {
     identical(@slots, old @slots) and @tasks() == (old self).tasks()
+  }
+
+  // A call that changes no task uses no history.
+  claim every pub method {
+    @tasks() != (old self).tasks() or @history.end == old @history.end
   }
 
   // The table and its history keep their sizes, and no call uses more than one entry.
