@@ -43,6 +43,7 @@ BadRecord is Shown {
 // Writes every byte of `out`, so nothing that was in the buffer before can leak to a monitor.
 pub fn Record.pack(self, edit out: [u8]) {
   require out.size == record_size
+  claim is_packed(self, out)
 
   exit_code: i32 = if @status.state is :exited(code) { code } else { 0 }
   out.store_le64(id_at, @status.id)
@@ -59,6 +60,9 @@ pub fn Record.pack(self, edit out: [u8]) {
 // Reads one record, which has to be all of `bytes`.
 pub fn Record.unpack(bytes: [u8]) -> Record fails BadRecord {
   claim never panics
+  claim every record: Record {
+    if is_packed(record, bytes) { succeeds and result == record }
+  }
 
   if bytes.size != record_size { fail BadRecord {} }
   exit_code = i32.wrap(bytes.load_le32(exit_code_at))
@@ -75,9 +79,57 @@ pub fn Record.unpack(bytes: [u8]) -> Record fails BadRecord {
   }
 }
 
+// The bytes are these records, end to end.
+pub spec fn are_packed(records: [Record], bytes: [u8]) -> Bool {
+  bytes.size == records.size * record_size and every i, record in records {
+    is_packed(record, bytes[i * record_size..(i + 1) * record_size])
+  }
+}
+
+// This is the README's layout.
+spec fn is_packed(record: Record, bytes: [u8]) -> Bool {
+  opaque
+  status = record.status
+  bytes.size == 48
+    and little_endian(bytes[0..8]) == status.id
+    and little_endian(bytes[8..16]) == status.parent
+    and little_endian(bytes[16..24]) == status.cpu_ns
+    and little_endian(bytes[24..32]) == record.cpu_delta_ns
+    and little_endian(bytes[32..40]) == status.memory_bytes
+    and little_endian(bytes[40..44])
+      == if status.state is :exited(code) { u32.wrap(code) } else { 0 }
+    and bytes[44] == state_code(status.state)
+    and bytes[45] == event_code(record.event)
+    and bytes[46] == 0
+    and bytes[47] == 0
+}
+
 // Reads records that lie end to end. It fails if the last one is cut off.
 pub fn unpack_all(bytes: [u8]) -> List<Record> fails BadRecord {
-  bytes.chunks(record_size).map(chunk => Record.unpack(chunk))
+  claim every records: List<Record> {
+    if are_packed(records, bytes) { succeeds and result == records }
+  }
+
+  spec chunks = bytes.chunks(record_size).remaining()
+  prove every records: List<Record> {
+    if are_packed(records, bytes) {
+      chunks.size == records.size and every i, chunk in chunks { is_packed(records[i], chunk) }
+    }
+  }
+
+  unpacked = bytes.chunks(record_size).map(chunk => Record.unpack(chunk))
+  prove unpacked.size == chunks.size
+  prove every i, chunk in chunks {
+    Record.unpack(chunk) returns record and record == unpacked[i]
+  }
+
+  prove every records: List<Record> {
+    if are_packed(records, bytes) {
+      every i, record in records { unpacked[i] == record }
+    }
+  }
+
+  unpacked
 }
 
 // No code is 0, so a part of a buffer that was never filled isn't mistaken for a record.
