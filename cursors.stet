@@ -29,6 +29,8 @@ pub type Cursor {
   pub readonly totals: Totals,
   view: Position,
   pass: Pass,
+  // The table's ledger at that moment.
+  now: ProofOnly<Ledger>,
 }
 
 type Pass = snapshot(Listing) | poll(Changes)
@@ -68,9 +70,12 @@ pub fn TaskTable.open(edit self) -> Cursor {
   claim terminates
   claim never allocates
   claim result.totals == @totals and @lag(result) == 0
+  claim @owns(result) and result.tasks() == @tasks()
+  claim is_snapshot(result.owed(), @tasks())
 
+  proof snapshot_plan_is_right(@history.ledger, @slots_used)
   pass = Pass.snapshot(Listing { slot_count: @slots_used })
-  Cursor { totals: @totals, view: @history.take_view(), pass }
+  Cursor { totals: @totals, view: @history.take_view(), pass, now: @history.ledger }
 }
 
 // Moves a cursor that's done on to the table as it stands now. Reading it then gives one record for
@@ -89,7 +94,7 @@ pub fn TaskTable.poll(edit self, edit cursor: Cursor) fails ReadError {
   if not @history.reaches(cursor.oldest_needed()) { fail :start_over }
   if not cursor.is_done() { fail :unfinished }
   pass = Pass.poll(Changes { since: cursor.view, at: cursor.view })
-  cursor = Cursor { totals: @totals, view: @history.take_view(), pass }
+  cursor = Cursor { totals: @totals, view: @history.take_view(), pass, now: @history.ledger }
 }
 
 // Packs the cursor's next records into the start of `buffer`, and returns their size in bytes. It
@@ -111,6 +116,19 @@ pub fn TaskTable.read(
   claim if succeeds { result % record_size == 0 and result <= buffer.size }
   claim if succeeds { buffer[result..] == (old buffer)[result..] }
 
+  // It gives the next of the records that are owed, and a cursor that's done owes no more.
+  claim identical(cursor.now, (old cursor).now)
+  claim if succeeds and @owns(old cursor) {
+    owed = (old cursor).owed()
+    count = result / record_size
+    @owns(cursor)
+      and count <= owed.size
+      and are_packed(owed[..count], buffer[..result])
+      and cursor.owed() == owed[count..]
+  }
+
+  claim if @owns(cursor) and cursor.is_done() { cursor.owed() == [] }
+
   // It only stops when it has to.
   claim if succeeds {
     cursor.is_done() or buffer.size - result < record_size or TaskTable.step.calls.size == max_steps
@@ -120,11 +138,24 @@ pub fn TaskTable.read(
   if not @history.reaches(cursor.oldest_needed()) { fail :start_over }
 
   var size = 0
+  spec is_owned = @owns(cursor)
+  spec owed = cursor.owed()
+  spec var count = 0
   for _ in 0..max_steps {
+    invariant size == count * record_size and 0 <= size <= buffer.size
+    invariant not @has_lost(cursor)
+    invariant if is_owned {
+      @owns(cursor)
+        and count <= owed.size
+        and are_packed(owed[..count], buffer[..size])
+        and cursor.owed() == owed[count..]
+    }
+
     if cursor.is_done() or buffer.size - size < record_size { break }
     record = @step(edit cursor) else continue
     record.pack(edit buffer[size..size + record_size])
     size += record_size
+    spec count += 1
   }
 
   size
@@ -132,6 +163,18 @@ pub fn TaskTable.read(
 
 fn TaskTable.step(self, edit cursor: Cursor) -> Record? {
   require not cursor.is_done()
+  proved require not @has_lost(cursor)
+  claim not @has_lost(cursor)
+  claim identical(cursor, Cursor { ..old cursor, pass: cursor.pass })
+  claim if @owns(old cursor) {
+    @owns(cursor)
+      and (old cursor).owed()
+        == if result is some(record) { [record] + cursor.owed() } else { cursor.owed() }
+  }
+
+  proof if @owns(cursor) and cursor.pass is :snapshot(listing) {
+    walk_back_finds_view(listing, cursor.now, @history.ledger)
+  }
 
   match edit cursor.pass {
     :snapshot(listing) => @list_step(edit listing, cursor.view)

@@ -80,6 +80,7 @@ fn History.overwrite(edit self, edit slots: [Version], slot: u32, status: Status
   claim @matches_ledger() and @ledger.slots == slots
   claim @ledger.tasks == put((old @ledger).tasks, status.id, status)
   claim @ledger.homes == put((old @ledger).homes, status.id, Int(slot))
+  claim continues(@ledger, old @ledger, @newest_view)
   claim @ring.size == old @ring.size and @newest_view == old @newest_view
   claim old @end <= @end <= old @end + 1
   claim if @ledger.tasks == (old @ledger).tasks { @end == old @end }

@@ -2,8 +2,8 @@
 
 pub module
 
-part cursors, history, ledger, records
-part proofs/ring
+part cursors, history, ledger, promises, records
+part proofs/plans, proofs/ring, proofs/snapshots
 
 // This is kernel code, so a release has to prove each index and sum.
 must only panic explicitly
@@ -75,6 +75,13 @@ pub type TaskTable {
   // A monitor never changes a task.
   claim every pub method except [spawn, charge, set_state, set_memory, set_parent, exit] {
     identical(@slots, old @slots) and @tasks() == (old self).tasks()
+  }
+
+  // No call spoils a cursor, however many there are.
+  claim every pub method {
+    every cursor: Cursor {
+      if (old self).owns(cursor) { @owns(cursor) }
+    }
   }
 
   // A call that changes no task uses no history.

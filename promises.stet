@@ -1,0 +1,43 @@
+// The words in which the claims about cursors are written.
+
+part of taskwatch
+
+// The cursor came from this table, or from an earlier state of it.
+pub spec fn TaskTable.owns(self, cursor: Cursor) -> Bool {
+  is_in_step(cursor, @history.ledger, @history.newest_view)
+}
+
+// Every task that had ever lived at the moment that the cursor presents, as it was then.
+pub spec fn Cursor.tasks(self) -> [Status] { @now.tasks }
+
+// The records that the cursor has yet to give, in order. Only the cursor decides them, so nothing
+// that the kernel or another reader does can change them.
+pub spec fn Cursor.owed(self) -> [Record] {
+  match @pass {
+    :snapshot(listing) => records_from(snapshot_plan(@now, listing.slot_count), listing.slot)
+    :poll(_) => []
+  }
+}
+
+// The records list each of these tasks that's alive exactly once, and nothing else.
+pub spec fn is_snapshot(records: [Record], tasks: [Status]) -> Bool {
+  are_just(records, tasks.map(listing_of))
+}
+
+spec fn listing_of(task: Status) -> Record? {
+  if task.state is :exited(_) { return none }
+  Record { event: :listed, status: task, cpu_delta_ns: task.cpu_ns }
+}
+
+// `wanted` has a record or none for each task, in the order of their ids. Each of those records is
+// given once, and no other is.
+spec fn are_just(records: [Record], wanted: [Record?]) -> Bool {
+  opaque
+  records.all_distinct(record => record.status.id)
+    and every record in records {
+      1 <= record.status.id <= wanted.size and wanted[record.status.id - 1] == record
+    }
+    and every item in wanted {
+      if item is some(record) { records.has(record) }
+    }
+}

@@ -1,0 +1,54 @@
+// Why a snapshot gives the table as it stood.
+
+part of taskwatch
+
+spec fn snapshot_plan(now: Ledger, slot_count: Int) -> [Record?] {
+  opaque
+
+  claim result.size == max(0, min(slot_count, now.slots.size))
+  claim every slot, item in result { item == listing_of(now.slots[slot].status) }
+
+  now.slots[..max(0, min(slot_count, now.slots.size))].map(version => listing_of(version.status))
+}
+
+spec fn is_listing_in_step(listing: Listing, view: Int, ledger: Ledger) -> Bool {
+  listing.slot_count <= ledger.slots.size
+    and if listing.walk is some(at) {
+      0 <= view <= at < ledger.changes.size and ledger.changes[at].slot == listing.slot
+    } else {
+      true
+    }
+}
+
+proof fn snapshot_plan_is_right(now: Ledger, slot_count: Int) {
+  require slot_count <= now.slots.size, every home in now.homes { home < slot_count }
+  claim is_snapshot(records_from(snapshot_plan(now, slot_count), 0), now.tasks)
+
+  plan_gives_wanted(snapshot_plan(now, slot_count), now.tasks.map(listing_of), now.homes)
+}
+
+// The version that a listing is at.
+spec fn visited(listing: Listing, ledger: Ledger) -> Version {
+  require listing.slot < ledger.slots.size
+  require if listing.walk is some(at) { 0 <= at < ledger.changes.size }
+
+  if listing.walk is some(at) { ledger.changes[at].saved } else { ledger.slots[listing.slot] }
+}
+
+// Going back through a slot's versions, the first that was in place before the view is the view's.
+proof fn walk_back_finds_view(listing: Listing, now: Ledger, ledger: Ledger) {
+  require begins_with(ledger, now), is_listing_in_step(listing, now.changes.size, ledger)
+  require listing.slot < listing.slot_count
+
+  spec version = visited(listing, ledger)
+  claim listing.slot < now.slots.size
+  claim if version.previous >= now.changes.size {
+    version.previous < (listing.walk else ledger.changes.size)
+      and ledger.changes[version.previous].slot == listing.slot
+  } else {
+    listing_of(version.status) == listing_of(now.slots[listing.slot].status)
+  }
+
+  prove was_in_slot(ledger.changes, listing.walk else ledger.changes.size, listing.slot, version)
+  prove was_in_slot(now.changes, now.changes.size, listing.slot, now.slots[listing.slot])
+}
