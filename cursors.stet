@@ -40,7 +40,7 @@ type Listing { slot: Size = 0, slot_count: Size, walk: Position? = none }
 
 // A poll visits the entries that were saved between the last view, `since`, and the new one. `walk`
 // is how far forward it has followed the versions of the task whose first entry is `at`.
-type Changes { since: Position, at: Position, walk: Position? = none }
+type Changes { since: Position, at: Position, walk: Position? = none, before: ProofOnly<Ledger> }
 
 // Whether the snapshot, or the latest poll, has been read to its end.
 pub fn Cursor.is_done(self) -> Bool {
@@ -86,14 +86,20 @@ pub fn TaskTable.poll(edit self, edit cursor: Cursor) fails ReadError {
   claim (fails :start_over) == (old self).has_lost(old cursor)
   claim succeeds == ((old cursor).is_done() and not (old self).has_lost(old cursor))
   claim never fails :buffer_too_small
-  claim if succeeds { cursor.totals == @totals }
+  claim if succeeds { cursor.totals == @totals and cursor.tasks() == @tasks() }
+  claim if succeeds and (old self).owns(old cursor) {
+    @owns(cursor)
+      and is_poll(cursor.owed(), (old cursor).tasks(), @tasks())
+      and are_in_order(cursor.owed(), first_changes((old cursor).now, cursor.now))
+  }
 
   // A refused poll loses nothing for this reader, and uses up no history for the others.
   claim if fails { identical(cursor, old cursor) and identical(self, old self) }
 
   if not @history.reaches(cursor.oldest_needed()) { fail :start_over }
   if not cursor.is_done() { fail :unfinished }
-  pass = Pass.poll(Changes { since: cursor.view, at: cursor.view })
+  proof if @owns(cursor) { poll_plan_is_right(cursor.now, @history.ledger) }
+  pass = Pass.poll(Changes { since: cursor.view, at: cursor.view, before: cursor.now })
   cursor = Cursor { totals: @totals, view: @history.take_view(), pass, now: @history.ledger }
 }
 
@@ -172,19 +178,32 @@ fn TaskTable.step(self, edit cursor: Cursor) -> Record? {
         == if result is some(record) { [record] + cursor.owed() } else { cursor.owed() }
   }
 
-  proof if @owns(cursor) and cursor.pass is :snapshot(listing) {
-    walk_back_finds_view(listing, cursor.now, @history.ledger)
-  }
-
   match edit cursor.pass {
-    :snapshot(listing) => @list_step(edit listing, cursor.view)
-    :poll(changes) => @poll_step(edit changes, cursor.view)
+    :snapshot(listing) => @list_step(edit listing, cursor.view, cursor.now)
+    :poll(changes) => @poll_step(edit changes, cursor.view, cursor.now)
   }
 }
 
 // Goes back one version in the listing's slot, or reports the slot if this is the view's version.
-fn TaskTable.list_step(self, edit listing: Listing, view: Position) -> Record? {
+fn TaskTable.list_step(
+  self,
+  edit listing: Listing,
+  view: Position,
+  now: ProofOnly<Ledger>,
+) -> Record? {
+  spec was = old listing
+  spec is_owned = @has_view(view, now) and is_listing_in_step(was, view, @history.ledger)
+
   require listing.slot < listing.slot_count
+  proved require @history.reaches(view)
+
+  claim listing.slot_count == was.slot_count
+  claim if is_owned { is_list_step(was, listing, result, now, @history.ledger) }
+
+  proof if is_owned {
+    walk_back_finds_view(listing, now, @history.ledger)
+    if listing.walk is some(at) { ring_has_change(@history, at) }
+  }
 
   if @slots.get(listing.slot + prefetch_distance) is some(ahead) and ahead.previous >= view {
     @history.prefetch(ahead.previous)
@@ -203,8 +222,34 @@ fn TaskTable.list_step(self, edit listing: Listing, view: Position) -> Record? {
 }
 
 // Goes forward one version of a task, or reports the task if that reaches the view's version.
-fn TaskTable.poll_step(self, edit changes: Changes, view: Position) -> Record? {
+fn TaskTable.poll_step(
+  self,
+  edit changes: Changes,
+  view: Position,
+  now: ProofOnly<Ledger>,
+) -> Record? {
+  spec was = old changes
+  spec is_owned = @has_view(view, now) and is_poll_in_step(was, now)
+
   require changes.at < view
+  proved require @history.reaches(changes.at)
+
+  claim changes.since == was.since
+    and identical(changes.before, was.before)
+    and changes.at >= was.at
+  claim if is_owned { is_poll_step(was, changes, result, now) }
+
+  proof if is_owned {
+    at = changes.walk else changes.at
+    ring_has_change(@history, changes.at)
+    ring_has_change(@history, at)
+    next_at = @history.at(at).next
+    if next_at != not_saved { ring_has_change(@history, next_at) }
+    prove @history.ledger.changes[changes.at] == now.changes[changes.at]
+    prove @history.ledger.changes[at] == now.changes[at]
+    first_entry_has_last_view(changes.before, now, changes.at)
+    walk_forward_finds_view(now, @history.ledger, at, next_at)
+  }
 
   if changes.at < view - prefetch_distance {
     ahead = @history.at(changes.at + prefetch_distance)

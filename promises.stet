@@ -15,7 +15,7 @@ pub spec fn Cursor.tasks(self) -> [Status] { @now.tasks }
 pub spec fn Cursor.owed(self) -> [Record] {
   match @pass {
     :snapshot(listing) => records_from(snapshot_plan(@now, listing.slot_count), listing.slot)
-    :poll(_) => []
+    :poll(changes) => records_from(poll_plan(changes.before, @now), changes.at)
   }
 }
 
@@ -27,6 +27,29 @@ pub spec fn is_snapshot(records: [Record], tasks: [Status]) -> Bool {
 spec fn listing_of(task: Status) -> Record? {
   if task.state is :exited(_) { return none }
   Record { event: :listed, status: task, cpu_delta_ns: task.cpu_ns }
+}
+
+// The records tell of each task that differs between these two moments exactly once, and nothing
+// else.
+pub spec fn is_poll(records: [Record], before: [Status], after: [Status]) -> Bool {
+  are_just(records, differences(before, after))
+}
+
+spec fn differences(before: [Status], after: [Status]) -> [Record?] {
+  range_list(0, after.size).map(i => difference(before.get(i), after[i]))
+}
+
+// `before` is none if the task hadn't been born yet.
+spec fn difference(before: Status?, after: Status) -> Record? {
+  if before == after { return none }
+  event: Event = match (before, after.state) {
+    (none, :exited(_)) => :born_and_exited
+    (none, _) => :born
+    (some(_), :exited(_)) => :exited
+    (some(_), _) => :changed
+  }
+
+  Record { event, status: after, cpu_delta_ns: u64(max(0, after.cpu_ns - (before?.cpu_ns else 0))) }
 }
 
 // `wanted` has a record or none for each task, in the order of their ids. Each of those records is

@@ -33,11 +33,13 @@ spec fn are_in_order(records: [Record], places: [Int]) -> Bool {
   }
 }
 
-proof fn plan_gives_wanted(plan: [Record?], wanted: [Record?], places: [Int]) {
+proof fn plan_gives_wanted(plan: [Record?], wanted: [Record?], places: [Int], from: Int) {
   require lays_out(plan, wanted, places)
-  claim are_just(records_from(plan, 0), wanted) and are_in_order(records_from(plan, 0), places)
+  require 0 <= from <= plan.size, every at in 0..from { plan[at] is none }
+  claim are_just(records_from(plan, from), wanted)
+    and are_in_order(records_from(plan, from), places)
 
-  rest_gives_wanted(plan, wanted, places, 0)
+  rest_gives_wanted(plan, wanted, places, from)
 }
 
 proof fn rest_gives_wanted(plan: [Record?], wanted: [Record?], places: [Int], from: Int) {
@@ -66,8 +68,12 @@ spec fn is_in_step(cursor: Cursor, ledger: Ledger, newest_view: Int) -> Bool {
     and begins_with(ledger, cursor.now)
     and match cursor.pass {
       :snapshot(listing) => is_listing_in_step(listing, cursor.view, ledger)
-      :poll(_) => false
+      :poll(changes) => is_poll_in_step(changes, cursor.now)
     }
+}
+
+spec fn TaskTable.has_view(self, view: Int, now: Ledger) -> Bool {
+  view == now.changes.size and begins_with(@history.ledger, now)
 }
 
 spec fn begins_with(ledger: Ledger, earlier: Ledger) -> Bool {

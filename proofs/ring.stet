@@ -55,3 +55,13 @@ proof fn near_positions_have_different_places(a: Int, b: Int, ring_size: Int) {
 
   claim place(a, ring_size) != place(b, ring_size)
 }
+
+proof fn ring_has_change(history: History, at: Int) {
+  require history.matches_ledger(), 0 <= at < history.end, history.reaches(at)
+
+  spec changes = history.ledger.changes
+  claim history.at(at).slot == changes[at].slot and history.at(at).version == changes[at].saved
+  claim is_next(changes, at, history.at(at).next)
+
+  prove history.at(at) == history.ring[place(at, history.ring.size)]
+}

@@ -24,7 +24,7 @@ proof fn snapshot_plan_is_right(now: Ledger, slot_count: Int) {
   require slot_count <= now.slots.size, every home in now.homes { home < slot_count }
   claim is_snapshot(records_from(snapshot_plan(now, slot_count), 0), now.tasks)
 
-  plan_gives_wanted(snapshot_plan(now, slot_count), now.tasks.map(listing_of), now.homes)
+  plan_gives_wanted(snapshot_plan(now, slot_count), now.tasks.map(listing_of), now.homes, 0)
 }
 
 // The version that a listing is at.
@@ -33,6 +33,26 @@ spec fn visited(listing: Listing, ledger: Ledger) -> Version {
   require if listing.walk is some(at) { 0 <= at < ledger.changes.size }
 
   if listing.walk is some(at) { ledger.changes[at].saved } else { ledger.slots[listing.slot] }
+}
+
+// A step follows one link back, or else gives the slot's item of the plan and moves on by one.
+spec fn is_list_step(
+  was: Listing,
+  listing: Listing,
+  record: Record?,
+  now: Ledger,
+  ledger: Ledger,
+) -> Bool {
+  require was.slot < was.slot_count,
+    begins_with(ledger, now),
+    is_listing_in_step(was, now.changes.size, ledger)
+
+  is_listing_in_step(listing, now.changes.size, ledger)
+    and if listing.walk is some(at) {
+      listing.slot == was.slot and at == visited(was, ledger).previous and record is none
+    } else {
+      listing.slot == was.slot + 1 and record == listing_of(now.slots[was.slot].status)
+    }
 }
 
 // Going back through a slot's versions, the first that was in place before the view is the view's.

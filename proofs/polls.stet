@@ -1,0 +1,152 @@
+// Why a poll gives the differences between two views.
+
+part of taskwatch
+
+// Where a task's first change at or after `since` is, or the end if it has none.
+spec fn first_change(changes: [Change], since: Int, id: Int) -> Int {
+  opaque
+
+  require 0 <= since <= changes.size
+  decreases changes.size - since
+  claim since <= result <= changes.size
+  claim result == changes.size or changes[result].status.id == id
+  claim every at in since..result { changes[at].status.id != id }
+
+  if since == changes.size or changes[since].status.id == id { return since }
+  first_change(changes, since + 1, id)
+}
+
+spec fn first_changes(before: Ledger, now: Ledger) -> [Int] {
+  since = min(before.changes.size, now.changes.size)
+  range_list(0, now.tasks.size).map(i => first_change(now.changes, since, i + 1))
+}
+
+// A task is reported from its first entry since the last view.
+spec fn poll_item(before: Ledger, now: Ledger, at: Int) -> Record? {
+  require 0 <= at < now.changes.size
+
+  id = now.changes[at].status.id
+  if before.changes.size > at or first_change(now.changes, before.changes.size, id) != at {
+    return none
+  }
+
+  task = now.tasks.get(id - 1) else return none
+  difference(before.tasks.get(id - 1), task)
+}
+
+spec fn poll_plan(before: Ledger, now: Ledger) -> [Record?] {
+  opaque
+
+  claim result.size == now.changes.size
+  claim every at, item in result { item == poll_item(before, now, at) }
+
+  range_list(0, now.changes.size).map(at => poll_item(before, now, at))
+}
+
+spec fn is_poll_in_step(changes: Changes, now: Ledger) -> Bool {
+  begins_with(now, changes.before)
+    and changes.since == changes.before.changes.size
+    and changes.since <= changes.at <= now.changes.size
+    and if changes.walk is some(at) {
+      changes.at < at < now.changes.size
+        and first_change(now.changes, changes.since, now.changes[at].status.id) == changes.at
+    } else {
+      true
+    }
+}
+
+// A step follows one link forward, or else gives the entry's item of the plan and moves on by one.
+spec fn is_poll_step(was: Changes, changes: Changes, record: Record?, now: Ledger) -> Bool {
+  require is_poll_in_step(was, now), was.at < now.changes.size
+
+  is_poll_in_step(changes, now)
+    and if changes.walk is some(at) {
+      changes.at == was.at
+        and now.changes[at].saved.previous == (was.walk else was.at)
+        and record is none
+    } else {
+      changes.at == was.at + 1 and record == poll_item(was.before, now, was.at)
+    }
+}
+
+// A task that has no entry since the last view is as it was then.
+proof fn untouched_task_is_the_same(before: Ledger, now: Ledger, i: Int) {
+  require begins_with(now, before), 0 <= i < now.tasks.size
+  require first_change(now.changes, before.changes.size, i + 1) == now.changes.size
+  claim before.tasks.get(i) == now.tasks[i]
+
+  at = now.latest[i]
+  prove 0 <= at < before.changes.size and before.changes[at].status == now.tasks[i]
+  prove i < before.tasks.size
+  prove now.changes[before.latest[i]].status == before.tasks[i]
+  prove before.latest[i] == at
+}
+
+proof fn poll_plan_is_right(before: Ledger, now: Ledger) {
+  require begins_with(now, before)
+
+  spec records = records_from(poll_plan(before, now), before.changes.size)
+  claim is_poll(records, before.tasks, now.tasks)
+  claim are_in_order(records, first_changes(before, now))
+
+  wanted = differences(before.tasks, now.tasks)
+  places = first_changes(before, now)
+  prove every i in 0..now.tasks.size {
+    if places[i] == now.changes.size { wanted[i] is none }
+  } by {
+    untouched_task_is_the_same(before, now, i)
+  }
+
+  plan_gives_wanted(poll_plan(before, now), wanted, places, before.changes.size)
+}
+
+// An entry tells whether it's its task's first since the last view, and if so what that view saw.
+proof fn first_entry_has_last_view(before: Ledger, now: Ledger, at: Int) {
+  require begins_with(now, before), before.changes.size <= at < now.changes.size
+
+  spec since = before.changes.size
+  spec id = now.changes[at].status.id
+  spec saved = now.changes[at].saved
+  spec is_first = first_change(now.changes, since, id) == at
+  claim is_first == (not saved.status.is_alive() or saved.previous < since)
+  claim if is_first {
+    before.tasks.get(id - 1) == if saved.status.is_alive() { some(saved.status) } else { none }
+  }
+
+  prove was_in_slot(now.changes, at, now.changes[at].slot, saved)
+  if 1 <= id <= before.tasks.size {
+    prove before.latest[id - 1] < since
+      and now.changes[before.latest[id - 1]].status == before.tasks[id - 1]
+  }
+}
+
+// Going forward through a task's entries, the last before the view has the view's status.
+proof fn walk_forward_finds_view(now: Ledger, ledger: Ledger, at: Int, next: Int) {
+  require begins_with(ledger, now), 0 <= at < now.changes.size, is_next(ledger.changes, at, next)
+
+  spec change = now.changes[at]
+  claim change.slot < ledger.slots.size
+  claim change.status
+    == if next == not_saved {
+      ledger.slots[change.slot].status
+    } else {
+      ledger.changes[next].saved.status
+    }
+
+  claim if at < next < now.changes.size and change.status.is_alive() {
+    now.changes[next].status.id == change.status.id
+  } else {
+    now.tasks.get(change.status.id - 1) == change.status
+  }
+
+  prove ledger.changes[at] == change and change.slot < ledger.slots.size
+  if next == not_saved {
+    prove was_in_slot(ledger.changes, ledger.changes.size, change.slot, ledger.slots[change.slot])
+  } else {
+    prove was_in_slot(ledger.changes, next, ledger.changes[next].slot, ledger.changes[next].saved)
+  }
+
+  prove 1 <= change.status.id <= now.tasks.size
+  latest = now.latest[change.status.id - 1]
+  prove at <= latest < now.changes.size and ledger.changes[latest].slot == change.slot
+}
