@@ -72,6 +72,7 @@ pub fn TaskTable.open(edit self) -> Cursor {
   claim result.totals == @totals and @lag(result) == 0
   claim @owns(result) and result.tasks() == @tasks()
   claim is_snapshot(result.owed(), @tasks())
+  claim @totals.exited_cpu_ns + reported_ns(result.owed()) == @totals.cpu_ns
 
   proof snapshot_plan_is_right(@history.ledger, @slots_used)
   pass = Pass.snapshot(Listing { slot_count: @slots_used })
@@ -91,6 +92,7 @@ pub fn TaskTable.poll(edit self, edit cursor: Cursor) fails ReadError {
     @owns(cursor)
       and is_poll(cursor.owed(), (old cursor).tasks(), @tasks())
       and are_in_order(cursor.owed(), first_changes((old cursor).now, cursor.now))
+      and (old cursor).totals.cpu_ns + reported_ns(cursor.owed()) == @totals.cpu_ns
   }
 
   // A refused poll loses nothing for this reader, and uses up no history for the others.

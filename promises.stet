@@ -60,7 +60,13 @@ spec fn are_just(records: [Record], wanted: [Record?]) -> Bool {
     and every record in records {
       1 <= record.status.id <= wanted.size and wanted[record.status.id - 1] == record
     }
-    and every item in wanted {
-      if item is some(record) { records.has(record) }
+    and every i, item in wanted {
+      if item is some(record) { record.status.id == i + 1 and records.has(record) }
     }
 }
+
+// The processor time that these records tell a monitor to add to its total.
+pub spec fn reported_ns(records: [Record]) -> Int { records.sum(record => record.cpu_delta_ns) }
+
+// The processor time of all these tasks, whether or not they have exited.
+pub spec fn charged_ns(tasks: [Status]) -> Int { tasks.sum(task => task.cpu_ns) }

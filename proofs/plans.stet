@@ -21,7 +21,9 @@ spec fn lays_out(plan: [Record?], wanted: [Record?], places: [Int]) -> Bool {
       }
     }
     and every i, item in wanted {
-      if item is some(record) { 0 <= places[i] < plan.size and plan[places[i]] == record }
+      if item is some(record) {
+        record.status.id == i + 1 and 0 <= places[i] < plan.size and plan[places[i]] == record
+      }
     }
 }
 
@@ -65,6 +67,7 @@ proof fn rest_gives_wanted(plan: [Record?], wanted: [Record?], places: [Int], fr
 spec fn is_in_step(cursor: Cursor, ledger: Ledger, newest_view: Int) -> Bool {
   cursor.view == cursor.now.changes.size
     and cursor.view <= newest_view
+    and cursor.totals.cpu_ns == charged_ns(cursor.now.tasks)
     and begins_with(ledger, cursor.now)
     and match cursor.pass {
       :snapshot(listing) => is_listing_in_step(listing, cursor.view, ledger)

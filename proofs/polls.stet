@@ -88,6 +88,7 @@ proof fn poll_plan_is_right(before: Ledger, now: Ledger) {
   spec records = records_from(poll_plan(before, now), before.changes.size)
   claim is_poll(records, before.tasks, now.tasks)
   claim are_in_order(records, first_changes(before, now))
+  claim charged_ns(before.tasks) + reported_ns(records) == charged_ns(now.tasks)
 
   wanted = differences(before.tasks, now.tasks)
   places = first_changes(before, now)
@@ -98,6 +99,7 @@ proof fn poll_plan_is_right(before: Ledger, now: Ledger) {
   }
 
   plan_gives_wanted(poll_plan(before, now), wanted, places, before.changes.size)
+  poll_adds_up(records, before, now)
 }
 
 // An entry tells whether it's its task's first since the last view, and if so what that view saw.

@@ -21,10 +21,14 @@ spec fn is_listing_in_step(listing: Listing, view: Int, ledger: Ledger) -> Bool 
 }
 
 proof fn snapshot_plan_is_right(now: Ledger, slot_count: Int) {
+  spec records = records_from(snapshot_plan(now, slot_count), 0)
+
   require slot_count <= now.slots.size, every home in now.homes { home < slot_count }
-  claim is_snapshot(records_from(snapshot_plan(now, slot_count), 0), now.tasks)
+
+  claim is_snapshot(records, now.tasks) and reported_ns(records) == now.tasks.sum(live_cpu_ns)
 
   plan_gives_wanted(snapshot_plan(now, slot_count), now.tasks.map(listing_of), now.homes, 0)
+  snapshot_adds_up(records, now.tasks)
 }
 
 // The version that a listing is at.
