@@ -72,6 +72,7 @@ pub fn TaskTable.open(edit self) -> Cursor {
   claim result.totals == @totals and @lag(result) == 0
   claim @owns(result) and result.tasks() == @tasks()
   claim is_snapshot(result.owed(), @tasks())
+  claim @steps_left(result) <= @slots.size
   claim @totals.exited_cpu_ns + reported_ns(result.owed()) == @totals.cpu_ns
 
   proof snapshot_plan_is_right(@history.ledger, @slots_used)
@@ -93,6 +94,7 @@ pub fn TaskTable.poll(edit self, edit cursor: Cursor) fails ReadError {
       and is_poll(cursor.owed(), (old cursor).tasks(), @tasks())
       and are_in_order(cursor.owed(), first_changes((old cursor).now, cursor.now))
       and (old cursor).totals.cpu_ns + reported_ns(cursor.owed()) == @totals.cpu_ns
+      and @steps_left(cursor) <= 2 * @history.ring.size
   }
 
   // A refused poll loses nothing for this reader, and uses up no history for the others.
@@ -137,7 +139,11 @@ pub fn TaskTable.read(
 
   claim if @owns(cursor) and cursor.is_done() { cursor.owed() == [] }
 
-  // It only stops when it has to.
+  // Each step takes the cursor exactly one step nearer its end, and it only stops when it has to.
+  claim if @owns(old cursor) {
+    @steps_left(cursor) == @steps_left(old cursor) - TaskTable.step.calls.size
+  }
+
   claim if succeeds {
     cursor.is_done() or buffer.size - result < record_size or TaskTable.step.calls.size == max_steps
   }
@@ -148,9 +154,11 @@ pub fn TaskTable.read(
   var size = 0
   spec is_owned = @owns(cursor)
   spec owed = cursor.owed()
+  spec steps = @steps_left(cursor)
   spec var count = 0
   for _ in 0..max_steps {
     invariant size == count * record_size and 0 <= size <= buffer.size
+    invariant if is_owned { @steps_left(cursor) == steps - TaskTable.step.calls.size }
     invariant not @has_lost(cursor)
     invariant if is_owned {
       @owns(cursor)
@@ -173,6 +181,7 @@ fn TaskTable.step(self, edit cursor: Cursor) -> Record? {
   require not cursor.is_done()
   proved require not @has_lost(cursor)
   claim not @has_lost(cursor)
+  claim if @owns(old cursor) { @steps_left(cursor) == @steps_left(old cursor) - 1 }
   claim identical(cursor, Cursor { ..old cursor, pass: cursor.pass })
   claim if @owns(old cursor) {
     @owns(cursor)

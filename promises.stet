@@ -19,6 +19,19 @@ pub spec fn Cursor.owed(self) -> [Record] {
   }
 }
 
+// How many more steps the cursor needs if the table stays as it is. That's one for each slot or
+// entry that it has yet to visit, and one for each link that it has yet to follow.
+pub spec fn TaskTable.steps_left(self, cursor: Cursor) -> Int {
+  claim result >= 0 and (result == 0) == cursor.is_done()
+
+  if cursor.is_done() { return 0 }
+  match cursor.pass {
+    :snapshot(listing) =>
+      listing.slot_count - listing.slot + links_back(listing, cursor.view, @history.ledger)
+    :poll(changes) => cursor.view - changes.at + links_forward(changes, cursor.now)
+  }
+}
+
 // The records list each of these tasks that's alive exactly once, and nothing else.
 pub spec fn is_snapshot(records: [Record], tasks: [Status]) -> Bool {
   are_just(records, tasks.map(listing_of))

@@ -3,7 +3,7 @@
 pub module
 
 part cursors, history, ledger, promises, records
-part proofs/plans, proofs/polls, proofs/ring, proofs/snapshots, proofs/sums
+part proofs/plans, proofs/polls, proofs/ring, proofs/snapshots, proofs/steps, proofs/sums
 
 // This is kernel code, so a release has to prove each index and sum.
 must only panic explicitly
@@ -81,6 +81,17 @@ pub type TaskTable {
   claim every pub method {
     every cursor: Cursor {
       if (old self).owns(cursor) { @owns(cursor) }
+    }
+  }
+
+  // A call adds a step to a cursor's work only by using an entry, so a snapshot can't go on
+  // forever.
+  claim every pub method {
+    every cursor: Cursor {
+      if (old self).owns(cursor) {
+        @steps_left(cursor) - (old self).steps_left(cursor)
+          <= if cursor.pass is :snapshot(_) { @history.end - old @history.end } else { 0 }
+      }
     }
   }
 

@@ -65,8 +65,19 @@ spec fn is_poll_step(was: Changes, changes: Changes, record: Record?, now: Ledge
         and now.changes[at].saved.previous == (was.walk else was.at)
         and record is none
     } else {
-      changes.at == was.at + 1 and record == poll_item(was.before, now, was.at)
+      changes.at == was.at + 1
+        and is_walk_over(was, now)
+        and record == poll_item(was.before, now, was.at)
     }
+}
+
+// The entry isn't its task's first, or the walk has reached that task's last.
+spec fn is_walk_over(changes: Changes, now: Ledger) -> Bool {
+  require is_poll_in_step(changes, now), changes.at < now.changes.size
+
+  id = now.changes[changes.at].status.id
+  first_change(now.changes, changes.since, id) != changes.at
+    or now.latest.get(id - 1) == (changes.walk else changes.at)
 }
 
 // A task that has no entry since the last view is as it was then.
@@ -138,7 +149,8 @@ proof fn walk_forward_finds_view(now: Ledger, ledger: Ledger, at: Int, next: Int
   claim if at < next < now.changes.size and change.status.is_alive() {
     now.changes[next].status.id == change.status.id
   } else {
-    now.tasks.get(change.status.id - 1) == change.status
+    now.latest.get(change.status.id - 1) == at
+      and now.tasks.get(change.status.id - 1) == change.status
   }
 
   prove ledger.changes[at] == change and change.slot < ledger.slots.size

@@ -55,7 +55,9 @@ spec fn is_list_step(
     and if listing.walk is some(at) {
       listing.slot == was.slot and at == visited(was, ledger).previous and record is none
     } else {
-      listing.slot == was.slot + 1 and record == listing_of(now.slots[was.slot].status)
+      listing.slot == was.slot + 1
+        and visited(was, ledger).previous < now.changes.size
+        and record == listing_of(now.slots[was.slot].status)
     }
 }
 
