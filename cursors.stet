@@ -89,6 +89,7 @@ pub fn TaskTable.poll(edit self, edit cursor: Cursor) fails ReadError {
   claim succeeds == ((old cursor).is_done() and not (old self).has_lost(old cursor))
   claim never fails :buffer_too_small
   claim if succeeds { cursor.totals == @totals and cursor.tasks() == @tasks() }
+  claim if succeeds { @lag(cursor) == @history.end - (old cursor).view }
   claim if succeeds and (old self).owns(old cursor) {
     @owns(cursor)
       and is_poll(cursor.owed(), (old cursor).tasks(), @tasks())
@@ -115,63 +116,54 @@ pub fn TaskTable.read(
   edit buffer: [u8],
   max_steps: MaxSteps = default_max_steps,
 ) -> Size fails ReadError {
+  spec is_owned = @owns(old cursor)
+  spec steps_before = @steps_left(old cursor)
+
   claim terminates
   claim never allocates
-  claim TaskTable.step.calls.size <= max_steps
   claim (fails :buffer_too_small) == (buffer.size < record_size)
   claim (fails :start_over) == (buffer.size >= record_size and @has_lost(old cursor))
   claim never fails :unfinished
   claim if fails { identical(cursor, old cursor) and buffer == old buffer }
-  claim cursor.totals == (old cursor).totals
+  claim cursor.totals == (old cursor).totals and cursor.tasks() == (old cursor).tasks()
+  claim @lag(cursor) <= @lag(old cursor)
+
+  // It gives the next of the records that are owed, and leaves the rest of the buffer alone.
   claim if succeeds { result % record_size == 0 and result <= buffer.size }
   claim if succeeds { buffer[result..] == (old buffer)[result..] }
-
-  // It gives the next of the records that are owed, and a cursor that's done owes no more.
-  claim identical(cursor.now, (old cursor).now)
-  claim if succeeds and @owns(old cursor) {
-    owed = (old cursor).owed()
-    count = result / record_size
-    @owns(cursor)
-      and count <= owed.size
-      and are_packed(owed[..count], buffer[..result])
-      and cursor.owed() == owed[count..]
+  claim if succeeds and is_owned {
+    @owns(cursor) and cursor.has_given(old cursor, buffer[..result])
   }
 
-  claim if @owns(cursor) and cursor.is_done() { cursor.owed() == [] }
-
-  // Each step takes the cursor exactly one step nearer its end, and it only stops when it has to.
-  claim if @owns(old cursor) {
-    @steps_left(cursor) == @steps_left(old cursor) - TaskTable.step.calls.size
-  }
-
+  // It takes at most `max_steps` steps, and only stops when it has to.
+  claim TaskTable.step.calls.size <= max_steps
   claim if succeeds {
     cursor.is_done() or buffer.size - result < record_size or TaskTable.step.calls.size == max_steps
   }
+
+  // Each step takes the cursor exactly one step nearer its end, even if it gives no record.
+  claim if is_owned {
+    @steps_left(cursor) == steps_before - TaskTable.step.calls.size
+  }
+
+  claim if succeeds and is_owned { cursor.is_done() or @steps_left(cursor) < steps_before }
 
   if buffer.size < record_size { fail :buffer_too_small }
   if not @history.reaches(cursor.oldest_needed()) { fail :start_over }
 
   var size = 0
-  spec is_owned = @owns(cursor)
-  spec owed = cursor.owed()
-  spec steps = @steps_left(cursor)
-  spec var count = 0
-  for _ in 0..max_steps {
-    invariant size == count * record_size and 0 <= size <= buffer.size
-    invariant if is_owned { @steps_left(cursor) == steps - TaskTable.step.calls.size }
-    invariant not @has_lost(cursor)
+  for steps in 0..max_steps {
+    invariant size % record_size == 0 and 0 <= size <= min(buffer.size, steps * record_size)
+    invariant @lag(cursor) <= @lag(old cursor) and TaskTable.step.calls.size == steps
+    invariant if is_owned { @steps_left(cursor) == steps_before - steps }
     invariant if is_owned {
-      @owns(cursor)
-        and count <= owed.size
-        and are_packed(owed[..count], buffer[..size])
-        and cursor.owed() == owed[count..]
+      @owns(cursor) and cursor.has_given(old cursor, buffer[..size])
     }
 
     if cursor.is_done() or buffer.size - size < record_size { break }
     record = @step(edit cursor) else continue
     record.pack(edit buffer[size..size + record_size])
     size += record_size
-    spec count += 1
   }
 
   size
@@ -180,7 +172,8 @@ pub fn TaskTable.read(
 fn TaskTable.step(self, edit cursor: Cursor) -> Record? {
   require not cursor.is_done()
   proved require not @has_lost(cursor)
-  claim not @has_lost(cursor)
+
+  claim @lag(cursor) <= @lag(old cursor)
   claim if @owns(old cursor) { @steps_left(cursor) == @steps_left(old cursor) - 1 }
   claim identical(cursor, Cursor { ..old cursor, pass: cursor.pass })
   claim if @owns(old cursor) {

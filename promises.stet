@@ -13,10 +13,19 @@ pub spec fn Cursor.tasks(self) -> [Status] { @now.tasks }
 // The records that the cursor has yet to give, in order. Only the cursor decides them, so nothing
 // that the kernel or another reader does can change them.
 pub spec fn Cursor.owed(self) -> [Record] {
+  claim if @is_done() and @view == @now.changes.size { result == [] }
+
   match @pass {
     :snapshot(listing) => records_from(snapshot_plan(@now, listing.slot_count), listing.slot)
     :poll(changes) => records_from(poll_plan(changes.before, @now), changes.at)
   }
+}
+
+// The bytes are the first of the records that `earlier` owed, and this cursor owes the rest.
+pub spec fn Cursor.has_given(self, earlier: Cursor, bytes: [u8]) -> Bool {
+  owed = earlier.owed()
+  count = bytes.size / record_size
+  count <= owed.size and are_packed(owed[..count], bytes) and @owed() == owed[count..]
 }
 
 // How many more steps the cursor needs if the table stays as it is. That's one for each slot or
