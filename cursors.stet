@@ -58,13 +58,6 @@ fn Cursor.oldest_needed(self) -> Position {
   }
 }
 
-// How many entries have been saved since the oldest one that the cursor may still need.
-spec fn TaskTable.lag(self, cursor: Cursor) -> Int {
-  @history.end - if cursor.pass is :poll(changes) { changes.at } else { cursor.view }
-}
-
-spec fn TaskTable.has_lost(self, cursor: Cursor) -> Bool { @lag(cursor) > @history.ring.size }
-
 // Starts a snapshot of the table as it stands now. Nothing is copied.
 pub fn TaskTable.open(edit self) -> Cursor {
   claim terminates
@@ -95,7 +88,7 @@ pub fn TaskTable.poll(edit self, edit cursor: Cursor) fails ReadError {
       and is_poll(cursor.owed(), (old cursor).tasks(), @tasks())
       and are_in_order(cursor.owed(), first_changes((old cursor).now, cursor.now))
       and (old cursor).totals.cpu_ns + reported_ns(cursor.owed()) == @totals.cpu_ns
-      and @steps_left(cursor) <= 2 * @history.ring.size
+      and @steps_left(cursor) <= 2 * @history_size()
   }
 
   // A refused poll loses nothing for this reader, and uses up no history for the others.
@@ -204,6 +197,9 @@ fn TaskTable.list_step(
   claim listing.slot_count == was.slot_count
   claim if is_owned { is_list_step(was, listing, result, now, @history.ledger) }
 
+  // With the table's own cursor, it doesn't panic.
+  claim before TaskTable.current(_, slot) { not is_owned or 0 <= slot < @slots.size }
+
   proof if is_owned {
     walk_back_finds_view(listing, now, @history.ledger)
     if listing.walk is some(at) { ring_has_change(@history, at) }
@@ -242,6 +238,10 @@ fn TaskTable.poll_step(
     and identical(changes.before, was.before)
     and changes.at >= was.at
   claim if is_owned { is_poll_step(was, changes, result, now) }
+
+  // With the table's own cursor, it doesn't panic.
+  claim before TaskTable.current(_, slot) { not is_owned or 0 <= slot < @slots.size }
+  claim before change_record(earlier, later) { not is_owned or earlier.cpu_ns <= later.cpu_ns }
 
   proof if is_owned {
     at = changes.walk else changes.at

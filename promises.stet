@@ -21,6 +21,15 @@ pub spec fn Cursor.owed(self) -> [Record] {
   }
 }
 
+// How many entries have been saved, counting from the oldest one that the cursor may still need.
+pub spec fn TaskTable.lag(self, cursor: Cursor) -> Int {
+  @history.end - if cursor.pass is :poll(changes) { changes.at } else { cursor.view }
+}
+
+pub spec fn TaskTable.history_size(self) -> Int { @history.ring.size }
+
+spec fn TaskTable.has_lost(self, cursor: Cursor) -> Bool { @lag(cursor) > @history_size() }
+
 // The bytes are the first of the records that `earlier` owed, and this cursor owes the rest.
 pub spec fn Cursor.has_given(self, earlier: Cursor, bytes: [u8]) -> Bool {
   owed = earlier.owed()

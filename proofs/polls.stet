@@ -121,6 +121,8 @@ proof fn first_entry_has_last_view(before: Ledger, now: Ledger, at: Int) {
   spec id = now.changes[at].status.id
   spec saved = now.changes[at].saved
   spec is_first = first_change(now.changes, since, id) == at
+  claim 1 <= id <= now.tasks.size
+    and (not saved.status.is_alive() or saved.status.cpu_ns <= now.tasks[id - 1].cpu_ns)
   claim is_first == (not saved.status.is_alive() or saved.previous < since)
   claim if is_first {
     before.tasks.get(id - 1) == if saved.status.is_alive() { some(saved.status) } else { none }
