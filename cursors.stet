@@ -87,6 +87,7 @@ pub fn TaskTable.poll(edit self, edit cursor: Cursor) fails ReadError {
     @owns(cursor)
       and is_poll(cursor.owed(), (old cursor).tasks(), @tasks())
       and are_in_order(cursor.owed(), first_changes((old cursor).now, cursor.now))
+      and are_births_in_order(cursor.owed())
       and (old cursor).totals.cpu_ns + reported_ns(cursor.owed()) == @totals.cpu_ns
       and @steps_left(cursor) <= 2 * @history_size()
   }

@@ -66,6 +66,19 @@ pub spec fn is_poll(records: [Record], before: [Status], after: [Status]) -> Boo
   are_just(records, differences(before, after))
 }
 
+// The births are told of oldest first, so a parent's comes before its child's.
+pub spec fn are_births_in_order(records: [Record]) -> Bool {
+  every j, later in records {
+    every i in 0..j {
+      if tells_of_birth(records[i]) and tells_of_birth(later) {
+        records[i].status.id < later.status.id
+      }
+    }
+  }
+}
+
+spec fn tells_of_birth(record: Record) -> Bool { record.event is :born | :born_and_exited }
+
 spec fn differences(before: [Status], after: [Status]) -> [Record?] {
   range_list(0, after.size).map(i => difference(before.get(i), after[i]))
 }

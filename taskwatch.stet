@@ -59,6 +59,9 @@ pub type TaskTable {
   claim @totals.alive == @slots.count(slot => slot.status.is_alive())
   claim @totals.cpu_ns == @totals.exited_cpu_ns + @slots.sum(slot => live_cpu_ns(slot.status))
 
+  // A parent is older than its child, so a walk up the tree always ends.
+  claim every task in @history.ledger.tasks { task.parent < task.id }
+
   // A new task never takes a live task's slot.
   claim @vacant.size == @slots.size
   claim every i in @totals.alive..@vacant.size {

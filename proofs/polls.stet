@@ -99,6 +99,7 @@ proof fn poll_plan_is_right(before: Ledger, now: Ledger) {
   spec records = records_from(poll_plan(before, now), before.changes.size)
   claim is_poll(records, before.tasks, now.tasks)
   claim are_in_order(records, first_changes(before, now))
+  claim are_births_in_order(records)
   claim charged_ns(before.tasks) + reported_ns(records) == charged_ns(now.tasks)
 
   wanted = differences(before.tasks, now.tasks)
@@ -111,6 +112,24 @@ proof fn poll_plan_is_right(before: Ledger, now: Ledger) {
 
   plan_gives_wanted(poll_plan(before, now), wanted, places, before.changes.size)
   poll_adds_up(records, before, now)
+  prove every record in records {
+    if tells_of_birth(record) {
+      at = places[record.status.id - 1]
+      0 <= at < now.changes.size
+        and now.changes[at].status.id == record.status.id
+        and every earlier in 0..at { now.changes[earlier].status.id < record.status.id }
+    }
+  } by {
+    prove 1 <= record.status.id <= now.tasks.size and wanted[record.status.id - 1] == record
+    if places[record.status.id - 1] < now.changes.size {
+      first_entry_has_last_view(before, now, places[record.status.id - 1])
+    }
+  }
+
+  prove every record in records {
+    places[record.status.id - 1] < now.changes.size
+      and now.changes[places[record.status.id - 1]].status.id == record.status.id
+  }
 }
 
 // An entry tells whether it's its task's first since the last view, and if so what that view saw.
