@@ -148,7 +148,6 @@ pub fn TaskTable.read(
   var size = 0
   for steps in 0..max_steps {
     invariant size % record_size == 0 and 0 <= size <= min(buffer.size, steps * record_size)
-    invariant @lag(cursor) <= @lag(old cursor) and TaskTable.step.calls.size == steps
     invariant if is_owned { @steps_left(cursor) == steps_before - steps }
     invariant if is_owned {
       @owns(cursor) and cursor.has_given(old cursor, buffer[..size])

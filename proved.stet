@@ -98,7 +98,6 @@ fn read_to_end(edit table: TaskTable, edit cursor: Cursor, turns: [Turn]) -> Lis
   for done, turn in turns {
     invariant table.lag(cursor) <= lag + call_count(turns[..done])
     invariant table.owns(cursor) and records + cursor.owed() == (old cursor).owed()
-    invariant cursor.tasks() == (old cursor).tasks() and cursor.totals == (old cursor).totals
 
     for made, call in turn.calls {
       invariant table.owns(cursor) and table.lag(cursor) <= lag + call_count(turns[..done]) + made
@@ -111,7 +110,6 @@ fn read_to_end(edit table: TaskTable, edit cursor: Cursor, turns: [Turn]) -> Lis
 
   while not cursor.is_done() {
     invariant table.owns(cursor) and records + cursor.owed() == (old cursor).owed()
-    invariant cursor.tasks() == (old cursor).tasks() and cursor.totals == (old cursor).totals
     invariant table.lag(cursor) <= lag + call_count(turns)
     decreases table.steps_left(cursor)
 

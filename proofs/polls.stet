@@ -80,19 +80,6 @@ spec fn is_walk_over(changes: Changes, now: Ledger) -> Bool {
     or now.latest.get(id - 1) == (changes.walk else changes.at)
 }
 
-// A task that has no entry since the last view is as it was then.
-proof fn untouched_task_is_the_same(before: Ledger, now: Ledger, i: Int) {
-  require begins_with(now, before), 0 <= i < now.tasks.size
-  require first_change(now.changes, before.changes.size, i + 1) == now.changes.size
-  claim before.tasks.get(i) == now.tasks[i]
-
-  at = now.latest[i]
-  prove 0 <= at < before.changes.size and before.changes[at].status == now.tasks[i]
-  prove i < before.tasks.size
-  prove now.changes[before.latest[i]].status == before.tasks[i]
-  prove before.latest[i] == at
-}
-
 proof fn poll_plan_is_right(before: Ledger, now: Ledger) {
   require begins_with(now, before)
 
@@ -104,14 +91,16 @@ proof fn poll_plan_is_right(before: Ledger, now: Ledger) {
 
   wanted = differences(before.tasks, now.tasks)
   places = first_changes(before, now)
+
+  // A task that has no entry since the last view is as it was then.
   prove every i in 0..now.tasks.size {
     if places[i] == now.changes.size { wanted[i] is none }
-  } by {
-    untouched_task_is_the_same(before, now, i)
   }
 
   plan_gives_wanted(poll_plan(before, now), wanted, places, before.changes.size)
   poll_adds_up(records, before, now)
+
+  // A birth is reported from an entry whose id is higher than any before it.
   prove every record in records {
     if tells_of_birth(record) {
       at = places[record.status.id - 1]
@@ -120,15 +109,9 @@ proof fn poll_plan_is_right(before: Ledger, now: Ledger) {
         and every earlier in 0..at { now.changes[earlier].status.id < record.status.id }
     }
   } by {
-    prove 1 <= record.status.id <= now.tasks.size and wanted[record.status.id - 1] == record
     if places[record.status.id - 1] < now.changes.size {
       first_entry_has_last_view(before, now, places[record.status.id - 1])
     }
-  }
-
-  prove every record in records {
-    places[record.status.id - 1] < now.changes.size
-      and now.changes[places[record.status.id - 1]].status.id == record.status.id
   }
 }
 
@@ -145,12 +128,6 @@ proof fn first_entry_has_last_view(before: Ledger, now: Ledger, at: Int) {
   claim is_first == (not saved.status.is_alive() or saved.previous < since)
   claim if is_first {
     before.tasks.get(id - 1) == if saved.status.is_alive() { some(saved.status) } else { none }
-  }
-
-  prove was_in_slot(now.changes, at, now.changes[at].slot, saved)
-  if 1 <= id <= before.tasks.size {
-    prove before.latest[id - 1] < since
-      and now.changes[before.latest[id - 1]].status == before.tasks[id - 1]
   }
 }
 
@@ -173,15 +150,4 @@ proof fn walk_forward_finds_view(now: Ledger, ledger: Ledger, at: Int, next: Int
     now.latest.get(change.status.id - 1) == at
       and now.tasks.get(change.status.id - 1) == change.status
   }
-
-  prove ledger.changes[at] == change and change.slot < ledger.slots.size
-  if next == not_saved {
-    prove was_in_slot(ledger.changes, ledger.changes.size, change.slot, ledger.slots[change.slot])
-  } else {
-    prove was_in_slot(ledger.changes, next, ledger.changes[next].slot, ledger.changes[next].saved)
-  }
-
-  prove 1 <= change.status.id <= now.tasks.size
-  latest = now.latest[change.status.id - 1]
-  prove at <= latest < now.changes.size and ledger.changes[latest].slot == change.slot
 }

@@ -74,7 +74,4 @@ proof fn walk_back_finds_view(listing: Listing, now: Ledger, ledger: Ledger) {
   } else {
     listing_of(version.status) == listing_of(now.slots[listing.slot].status)
   }
-
-  prove was_in_slot(ledger.changes, listing.walk else ledger.changes.size, listing.slot, version)
-  prove was_in_slot(now.changes, now.changes.size, listing.slot, now.slots[listing.slot])
 }

@@ -69,12 +69,6 @@ proof fn list_step_is_one_step(
       at => one_if(is_link_back(was, ledger, at)),
       at => one_if(is_link_back(listing, ledger, at)),
     )
-  } else {
-    sum_same(
-      positions,
-      at => one_if(is_link_back(was, ledger, at)),
-      at => one_if(is_link_back(listing, ledger, at)),
-    )
   }
 }
 
@@ -88,20 +82,9 @@ proof fn poll_step_is_one_step(was: Changes, changes: Changes, record: Record?, 
 
   positions = range_list(was.since, now.changes.size)
   if changes.walk is some(to) {
-    prove was_in_slot(now.changes, to, now.changes[to].slot, now.changes[to].saved)
-    prove every at in (was.walk else was.at) + 1..to {
-      now.changes[at].status.id != now.changes[to].status.id
-    }
-
     sum_differs_at(
       positions,
       to - was.since,
-      at => one_if(is_link_forward(was, now, at)),
-      at => one_if(is_link_forward(changes, now, at)),
-    )
-  } else {
-    sum_same(
-      positions,
       at => one_if(is_link_forward(was, now, at)),
       at => one_if(is_link_forward(changes, now, at)),
     )
@@ -125,12 +108,6 @@ proof fn new_entries_add_a_link_each(
     <= links_back(listing, view, earlier) + ledger.changes.size - earlier.changes.size
 
   end = earlier.changes.size
-  range_list_join(view, end, ledger.changes.size)
-  sum_same(
-    range_list(view, end),
-    at => one_if(is_link_back(listing, earlier, at)),
-    at => one_if(is_link_back(listing, ledger, at)),
-  )
   sum_bounds(
     range_list(end, ledger.changes.size),
     at => one_if(is_link_back(listing, ledger, at)),

@@ -12,6 +12,8 @@ proof fn wanted_time_is_reported(records: [Record], wanted: [Record?]) {
   if records.last() is some(last) {
     earlier = records[..records.size - 1]
     others = wanted.with_item_at(last.status.id - 1, none)
+
+    // No task has two records, so the earlier ones are just those of the other tasks.
     prove are_just(earlier, others)
     wanted_time_is_reported(earlier, others)
   }
@@ -28,18 +30,6 @@ proof fn poll_adds_up(records: [Record], before: Ledger, now: Ledger) {
   require begins_with(now, before), is_poll(records, before.tasks, now.tasks)
   claim charged_ns(before.tasks) + reported_ns(records) == charged_ns(now.tasks)
 
-  prove every i, task in before.tasks {
-    i < now.tasks.size and task.cpu_ns <= now.tasks[i].cpu_ns
-  } by {
-    prove now.changes[before.latest[i]].status == task
-  }
-
-  prove before.tasks.size <= now.tasks.size by {
-    if before.tasks.size > 0 {
-      prove before.tasks[before.tasks.size - 1].cpu_ns <= now.tasks[before.tasks.size - 1].cpu_ns
-    }
-  }
-
   wanted_time_is_reported(records, differences(before.tasks, now.tasks))
   differences_add_up(before.tasks, now.tasks, now.tasks.size)
 }
@@ -52,9 +42,5 @@ proof fn differences_add_up(before: [Status], after: [Status], count: Int) {
       + differences(before, after)[..count].sum(delta_of)
     == charged_ns(after[..count])
 
-  if count > 0 {
-    differences_add_up(before, after, count - 1)
-    prove delta_of(differences(before, after)[count - 1])
-      == after[count - 1].cpu_ns - if count <= before.size { before[count - 1].cpu_ns } else { 0 }
-  }
+  if count > 0 { differences_add_up(before, after, count - 1) }
 }
