@@ -98,7 +98,9 @@ pub type TaskTable {
     }
   }
 
-  // A call that changes no task uses no history.
+  // A call that changes no task uses no history. A task uses only one entry for each view, as
+  // `matches_ledger` says, and only a reader takes a view.
+  claim every pub method except [open, poll] { @history.newest_view == old @history.newest_view }
   claim every pub method {
     @tasks() != (old self).tasks() or @history.end == old @history.end
   }
