@@ -17,8 +17,11 @@
 4. If history that I need is gone, I'm told to start over, and never given a wrong or partial
    answer as if it were whole. I'm told that only when the history is really full.
 5. No task is delayed or refused because of a reader.
-6. One read does a bounded amount of work, however large the table and the history are.
+6. One read does a bounded amount of work, however large the table and the history are. It always
+   makes progress, and goes on until its buffer is full, its steps are used or its cursor is done.
 7. A packed record reads back as exactly what was packed.
+8. A kernel's call changes only its own task, and only as it was asked to. A call that's refused,
+   the kernel's or a reader's, changes nothing.
 
 ## Other rules
 - A snapshot's records come in no promised order. A poll's come in the order of each task's first

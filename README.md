@@ -93,24 +93,58 @@ one core of a server, test/scale.stet measured:
 | Reading and unpacking a poll's record | 7 ns | 17 ns |
 
 ## What's proved
-- No reader can block or refuse a task. The kernel's calls always end and allocate nothing, whether
-  one succeeds doesn't depend on the history, and one that's refused changes nothing.
-- `open`, `poll` and `read` always end and allocate nothing, and a read takes at most `max_steps`
-  steps. One that fails leaves its cursor and buffer as they were.
-- The kernel's total processor time changes only by what's charged, and always equals the live
-  tasks' time plus `exited_cpu_ns`.
-- A packed record reads back as exactly what was packed, and no bytes can make `Record.unpack` panic.
-- No index or sum goes out of range, apart from four checks at run time, which panic: that a
-  cursor's slot is in this table, that a task's time hasn't fallen, and that the counts of births
-  and of saved entries fit in 64 bits.
+**The three promises** hold for a cursor that's used with the table it came from, with any buffer
+sizes and step limits, and whatever the kernel and other readers do between its reads.
+- A snapshot lists each task that was alive at its opening exactly once, as it was then, and no
+  others.
+- A poll reports each task that differs from the cursor's last view exactly once, with the right
+  event, status and time, and no others. They come in the order of each task's first entry in the
+  history since that view, and a parent's birth comes before its child's.
+- The reported times, with the exits before the opening, add up to the kernel's own total.
+- A reader is told to start over exactly when more than `history_size` entries have been saved since
+  the place that it has reached. That's its opening for a snapshot, and the next entry to visit for
+  a poll. A call saves at most one entry, and none if it changes no task. A task gets at most one
+  between two views.
+
+**Reads.**
+- A read takes at most `max_steps` steps. It goes on until its buffer is full, its steps are used or
+  its cursor is done, and leaves the rest of the buffer alone.
+- Each step gets past exactly one slot, entry or link, so it can neither skip a run nor stand still.
+  A snapshot starts with at most `max_tasks` steps to go, and gains at most one for each entry
+  that's saved. A poll has at most twice `history_size`.
+- `open`, `poll` and `read` always end, allocate nothing and change no task. A `read` that fails
+  leaves its cursor and buffer as they were. A `poll` that fails leaves its cursor and the table as
+  they were, so it uses up nobody's history.
+
+**The kernel's calls.**
+- They always end and allocate nothing. Whether one succeeds doesn't depend on the history or on any
+  reader, and one that's refused changes nothing.
+- One that succeeds makes just the change that it was asked for, and every other task stays as it
+  was. Ids are never reused, and a parent is always older than its child.
+- The total processor time changes only by what's charged. It always equals the time of all the
+  tasks that ever lived, and also the live tasks' time plus `exited_cpu_ns`.
+
+**Records** have their fields at the offsets above, and read back as exactly what was packed, by
+`Record.unpack` or `unpack_all`. No bytes can make `Record.unpack` panic.
+
+The claims compare the table with a ledger of all that has happened, which only proofs keep
+(ledger.stet). promises.stet defines their words, proved.stet puts them together for a whole
+snapshot and a whole poll, and proofs/ has the lemmas.
+
+## What's checked at run time
+No index or sum goes out of range, apart from four checks, which panic. Two are that the counts of
+births and of saved entries fit in 64 bits. The others are that a cursor's slot is in this table,
+and that a task's time hasn't fallen, and those are proved to pass for a table's own cursors. A
+cursor from another table may panic or give wrong records.
 
 ## What's only tested
-- A snapshot lists each task that was alive at its opening exactly once, and no others.
-- A poll reports each difference exactly once, and the reported times add up to the kernel's total.
-- A reader is told to start over when history that it needs is gone, and not before.
-- A step of a read follows at most one link. A step, `open`, `poll` and the kernel's calls have no
-  loops, so each takes constant time, but that's only been timed.
+- That a step, `open`, `poll` and the kernel's calls each take constant time. The proofs count how
+  far a step moves its cursor, so they wouldn't notice a loop that moves nothing. test/bounded.stet
+  times each call at its worst spots, in a small table and in a large one.
+- Which `Refusal` a refused call gives, and the numbers that stand for states and events.
+- That `unpack_all` refuses a record that's cut off, or that has an unknown state or event.
+- Sharing a table among cores, under a lock. The proofs take the calls to be made one at a time.
 
-The tests compare these with a plain version that copies the whole table for each view: on generated
-steps, on every order of seven steps in a tiny table, and on long random runs. Others share a table
-among simulated cores, and fill one with four million tasks.
+The tests also compare the table with a plain version that copies everything for each view,
+including the order of a poll's records: on generated steps, on every order of seven steps in a tiny
+table, and on long random runs. test/scale.stet fills one with four million tasks.

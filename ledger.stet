@@ -1,4 +1,4 @@
-// All that has ever happened in a table. Only proofs keep a ledger, so it takes no time or memory.
+// All that has ever happened in a table. Only proofs keep a ledger, and a build leaves it out.
 
 part of taskwatch
 
