@@ -93,7 +93,7 @@ one core of a server, test/scale.stet measured:
 | Reading and unpacking a poll's record | 7 ns | 17 ns |
 
 ## What's proved
-**The three promises** hold for a cursor that's used with the table it came from, with any buffer
+**SPEC.md's promises** hold for a cursor that's used with the table it came from, with any buffer
 sizes and step limits, and whatever the kernel and other readers do between its reads.
 - A snapshot lists each task that was alive at its opening exactly once, as it was then, and no
   others.
@@ -142,7 +142,7 @@ cursor from another table may panic or give wrong records.
   far a step moves its cursor, so they wouldn't notice a loop that moves nothing. test/bounded.stet
   times each call at its worst spots, in a small table and in a large one.
 - Which `Refusal` a refused call gives, and the numbers that stand for states and events.
-- That `unpack_all` refuses a record that's cut off, or that has an unknown state or event.
+- That unpacking refuses a record that's cut off, or that has an unknown state or event.
 - Sharing a table among cores, under a lock. The proofs take the calls to be made one at a time.
 
 The tests also compare the table with a plain version that copies everything for each view,
