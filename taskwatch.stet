@@ -75,9 +75,11 @@ pub type TaskTable {
   // No processor time appears or vanishes, even when a task exits.
   claim every pub method except [charge] { @totals.cpu_ns == old @totals.cpu_ns }
 
-  // A monitor never changes a task.
+  // A monitor never changes a task, or what the kernel finds through its handle.
   claim every pub method except [spawn, charge, set_state, set_memory, set_parent, exit] {
-    identical(@slots, old @slots) and @tasks() == (old self).tasks()
+    identical(@slots, old @slots)
+      and @tasks() == (old self).tasks()
+      and every task: Task { @status(task) == (old self).status(task) }
   }
 
   // No call spoils a cursor, however many there are.
@@ -142,6 +144,7 @@ pub fn TaskTable.is_alive(self, task: Task) -> Bool {
 
 // Returns a task's status as it is now, or none if it has exited.
 pub fn TaskTable.status(self, task: Task) -> Status? {
+  claim (result is not none) == @is_alive(task)
   claim if result is some(status) { status.is_alive() and @tasks().get(task.id - 1) == status }
 
   if @is_alive(task) { @slots[task.slot].status } else { none }
