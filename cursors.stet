@@ -62,6 +62,7 @@ fn Cursor.oldest_needed(self) -> Position {
 pub fn TaskTable.open(edit self) -> Cursor {
   claim terminates
   claim never allocates
+  claim never panics
   claim result.totals == @totals and @lag(result) == 0
   claim @owns(result) and result.tasks() == @tasks()
   claim is_snapshot(result.owed(), @tasks())
@@ -78,6 +79,7 @@ pub fn TaskTable.open(edit self) -> Cursor {
 pub fn TaskTable.poll(edit self, edit cursor: Cursor) fails ReadError {
   claim terminates
   claim never allocates
+  claim never panics
   claim (fails :start_over) == (old self).has_lost(old cursor)
   claim succeeds == ((old cursor).is_done() and not (old self).has_lost(old cursor))
   claim never fails :buffer_too_small
@@ -115,6 +117,8 @@ pub fn TaskTable.read(
 
   claim terminates
   claim never allocates
+  claim never panics except [not_this_tables_cursor]
+  claim if is_owned { not_this_tables_cursor never called }
   claim (fails :buffer_too_small) == (buffer.size < record_size)
   claim (fails :start_over) == (buffer.size >= record_size and @has_lost(old cursor))
   claim never fails :unfinished
@@ -198,7 +202,7 @@ fn TaskTable.list_step(
   claim if is_owned { is_list_step(was, listing, result, now, @history.ledger) }
 
   // With the table's own cursor, it doesn't panic.
-  claim before TaskTable.current(_, slot) { not is_owned or 0 <= slot < @slots.size }
+  claim if is_owned { not_this_tables_cursor never called }
 
   proof if is_owned {
     walk_back_finds_view(listing, now, @history.ledger)
@@ -240,8 +244,7 @@ fn TaskTable.poll_step(
   claim if is_owned { is_poll_step(was, changes, result, now) }
 
   // With the table's own cursor, it doesn't panic.
-  claim before TaskTable.current(_, slot) { not is_owned or 0 <= slot < @slots.size }
-  claim before change_record(earlier, later) { not is_owned or earlier.cpu_ns <= later.cpu_ns }
+  claim if is_owned { not_this_tables_cursor never called }
 
   proof if is_owned {
     at = changes.walk else changes.at
@@ -302,10 +305,13 @@ fn change_record(before: Status, after: Status) -> Record? {
   Record {
     event: if after.is_alive() { :changed } else { :exited },
     status: after,
-    cpu_delta_ns: after.cpu_ns.checked_sub(before.cpu_ns) else panic("a task's time never falls"),
+    cpu_delta_ns: after.cpu_ns.checked_sub(before.cpu_ns) else not_this_tables_cursor(),
   }
 }
 
-fn TaskTable.current(self, slot: Int) -> Version {
-  @slots.get(slot) else panic("a cursor is only used with the table that it came from")
+fn TaskTable.current(self, slot: Int) -> Version { @slots.get(slot) else not_this_tables_cursor() }
+
+// With the table's own cursor, every slot is in range and no task's time falls.
+fn not_this_tables_cursor() -> never {
+  panic("a cursor is only used with the table that it came from")
 }

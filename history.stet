@@ -106,6 +106,8 @@ fn History.save(edit self, version: Version, slot: u32) -> Position {
   }
 
   @at(position) = Entry { version, slot }
-  @end = position.checked_add(1) else panic("2^63 changes would take centuries")
+  @end = position.checked_add(1) else out_of_positions()
   position
 }
+
+fn out_of_positions() -> never { panic("2^63 changes would take centuries") }

@@ -157,6 +157,7 @@ pub fn TaskTable.spawn(edit self, parent: Task? = none, memory_bytes: u64 = 0) -
 
   claim terminates
   claim never allocates
+  claim never panics except [out_of_ids, out_of_positions]
   claim fails == (old @totals.alive == @slots.size or has_dead_parent)
   claim if succeeds { @is_alive(result) } else { identical(self, old self) }
   claim if succeeds {
@@ -167,7 +168,7 @@ pub fn TaskTable.spawn(edit self, parent: Task? = none, memory_bytes: u64 = 0) -
 
   if parent is some(task) and not @is_alive(task) { fail :no_such_parent }
   slot = @vacant.get(@totals.alive) else fail :table_full
-  id = @last_id.checked_add(1) else panic("2^64 tasks would take centuries to spawn")
+  id = @last_id.checked_add(1) else out_of_ids()
   parent_id = parent?.id else no_parent
   status = Status { id, parent: parent_id, state: :runnable, cpu_ns: 0, memory_bytes }
   @history.overwrite(edit @slots, slot, status)
@@ -177,10 +178,13 @@ pub fn TaskTable.spawn(edit self, parent: Task? = none, memory_bytes: u64 = 0) -
   Task { id, slot }
 }
 
+fn out_of_ids() -> never { panic("2^64 tasks would take centuries to spawn") }
+
 // Adds to the processor time that a task has used.
 pub fn TaskTable.charge(edit self, task: Task, cpu_ns: u64) fails Refusal {
   claim terminates
   claim never allocates
+  claim never panics except [out_of_positions]
   claim succeeds == ((old self).is_alive(task) and old @totals.cpu_ns + cpu_ns < 1 << 64)
   claim if succeeds {
     @totals.cpu_ns == old @totals.cpu_ns + cpu_ns
@@ -200,6 +204,7 @@ pub fn TaskTable.charge(edit self, task: Task, cpu_ns: u64) fails Refusal {
 pub fn TaskTable.set_state(edit self, task: Task, state: LiveState) fails Refusal {
   claim terminates
   claim never allocates
+  claim never panics except [out_of_positions]
   claim succeeds == (old self).is_alive(task)
   claim if fails { identical(self, old self) }
   claim if succeeds and (old self).status(task) is some(was) {
@@ -213,6 +218,7 @@ pub fn TaskTable.set_state(edit self, task: Task, state: LiveState) fails Refusa
 pub fn TaskTable.set_memory(edit self, task: Task, memory_bytes: u64) fails Refusal {
   claim terminates
   claim never allocates
+  claim never panics except [out_of_positions]
   claim succeeds == (old self).is_alive(task)
   claim if fails { identical(self, old self) }
   claim if succeeds and (old self).status(task) is some(was) {
@@ -227,6 +233,7 @@ pub fn TaskTable.set_memory(edit self, task: Task, memory_bytes: u64) fails Refu
 pub fn TaskTable.set_parent(edit self, task: Task, parent: Task) fails Refusal {
   claim terminates
   claim never allocates
+  claim never panics except [out_of_positions]
   claim succeeds
     == ((old self).is_alive(task) and (old self).is_alive(parent) and parent.id < task.id)
   claim if fails { identical(self, old self) }
@@ -246,6 +253,7 @@ pub fn TaskTable.set_parent(edit self, task: Task, parent: Task) fails Refusal {
 pub fn TaskTable.exit(edit self, task: Task, code: i32 = 0) fails Refusal {
   claim terminates
   claim never allocates
+  claim never panics except [out_of_positions]
   claim succeeds == (old self).is_alive(task)
   claim if succeeds { not @is_alive(task) } else { identical(self, old self) }
   claim if succeeds and (old self).status(task) is some(was) {
