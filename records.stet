@@ -64,6 +64,13 @@ pub fn Record.unpack(bytes: [u8]) -> Record fails BadRecord {
     if is_packed(record, bytes) { succeeds and result == record }
   }
 
+  // It refuses bytes of any other size, and never guesses at a state or an event.
+  claim if succeeds {
+    bytes.size == record_size
+      and bytes[state_at] == state_code(result.status.state)
+      and bytes[event_at] == event_code(result.event)
+  }
+
   if bytes.size != record_size { fail BadRecord {} }
   exit_code = i32.wrap(bytes.load_le32(exit_code_at))
   Record {

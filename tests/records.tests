@@ -46,6 +46,10 @@ test "a record that's cut off is refused" {
   expect unpack_all(bytes[..record_size + each(1..record_size)]) fails BadRecord {}
 }
 
+test "two records aren't taken for one" {
+  expect Record.unpack(packed(sample) + packed(sample)) fails BadRecord {}
+}
+
 test "an unknown state or event is refused" {
   var bytes = packed(sample)
   (at, code) = each((44, 0), (44, 7), (45, 0), (45, 6))
