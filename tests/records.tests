@@ -55,4 +55,5 @@ test "an unknown state or event is refused" {
   (at, code) = each((44, 0), (44, 7), (45, 0), (45, 6))
   bytes[at] = u8(code)
   expect Record.unpack(bytes) fails BadRecord {}
+  expect unpack_all(packed(sample) + bytes + packed(sample)) fails BadRecord {}
 }
