@@ -52,9 +52,13 @@ with `stet build demo/main.stet -o tmp/demo`, and run `tmp/demo`.
 | `poll(edit cursor)` | Move a cursor that's done on to the present. It then has one record for each task that was `born`, `changed`, `exited` or `born_and_exited`. |
 
 A cursor is a plain value that the table knows nothing about. There can be any number, none has to
-be closed, and a copy reads the same records again. Use a `Cursor` or a `Task` only with the table
-that it came from, as that isn't checked. To share a table among cores, put it behind a lock, as
-tests/cores.tests does.
+be closed, and a copy reads the same records again. To share a table among cores, put it behind a
+lock, as tests/cores.tests does.
+
+**Use a `Cursor` or a `Task` only with the table that it came from,** as that isn't checked. With
+another table, a cursor may panic or silently miss changes, and a `Task` may act on the wrong task.
+A copy of a table is another table. So if the kernel restores a checkpoint, every monitor has to
+`open` a new cursor, and the handles of tasks that were spawned since then have to be dropped.
 
 **Totals.** Start from `cursor.totals.exited_cpu_ns` at the opening, and add each record's
 `cpu_delta_ns`. Whenever the cursor is done, the sum is `cursor.totals.cpu_ns`, which was the
@@ -66,9 +70,14 @@ that polls often uses up the ring for slower ones. When an entry that a reader n
 overwritten, its `read` and `poll` fail with `ReadError.start_over`. It should then drop what it
 knows, and `open` a new cursor, whose totals include the exits that it missed.
 
+Make `history_size` large enough for all the entries that are saved from a reader's `open` or `poll`
+until it has read its next poll. With less, that reader may have to start over every time. A
+snapshot takes a step for each slot that was ever used, so one burst of tasks makes all later
+snapshots longer.
+
 ## A packed record
 A record is 48 bytes, and its numbers are little-endian. `Record.unpack` reads one without
-allocating.
+allocating. It ignores the last two bytes, and a live task's exit code.
 
 | Offset | Type | Field |
 |-:|-|-|
@@ -125,24 +134,29 @@ sizes and step limits, and whatever the kernel and other readers do between its 
   tasks that ever lived, and also the live tasks' time plus `exited_cpu_ns`.
 
 **Records** have their fields at the offsets above, and read back as exactly what was packed, by
-`Record.unpack` or `unpack_all`. No bytes can make `Record.unpack` panic.
+`Record.unpack` or `unpack_all`. No bytes can make `Record.unpack` panic, and it refuses a wrong
+size or an unknown state or event.
+
+**Panics.** `open` and `poll` never panic, and nor does `read` with the table's own cursor. The
+kernel's calls panic only at the checks on the two counts below.
 
 The claims compare the table with a ledger of all that has happened, which only proofs keep
 (ledger.stet). promises.stet defines their words, proved.stet puts them together for a whole
 snapshot and a whole poll, and proofs/ has the lemmas.
 
 ## What's checked at run time
-No index or sum goes out of range, apart from four checks, which panic. Two are that the counts of
-births and of saved entries fit in 64 bits. The others are that a cursor's slot is in this table,
-and that a task's time hasn't fallen, and those are proved to pass for a table's own cursors. A
-cursor from another table may panic or give wrong records.
+Each of these panics:
+- A count of births or of saved entries that no longer fits in 64 bits, which would take centuries.
+- An argument that's out of range: a `max_tasks` outside 1 to 2^32 - 1, a `history_size` that isn't
+  a power of two, a `max_steps` below 1, `exited` given to `set_state`, or a buffer for `pack` that
+  isn't 48 bytes.
 
 ## What's only tested
 - That a step, `open`, `poll` and the kernel's calls each take constant time. The proofs count how
   far a step moves its cursor, so they wouldn't notice a loop that moves nothing. test/bounded.stet
   times each call at its worst spots, in a small table and in a large one.
 - Which `Refusal` a refused call gives, and the numbers that stand for states and events.
-- That unpacking refuses a record that's cut off, or that has an unknown state or event.
+- That `unpack_all` fails on a record that's cut off or damaged, and doesn't skip it.
 - Sharing a table among cores, under a lock. The proofs take the calls to be made one at a time.
 
 The tests also compare the table with a plain version that copies everything for each view,
