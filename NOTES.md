@@ -1,6 +1,22 @@
 # Notes
 
 ## Open questions
+- **Will a kernel have several tables, or restore a copy of one?** A cursor or a `Task` isn't
+  checked against its table. Copy a table, open and read a cursor, restore the copy and charge a
+  task 7 ns: the next poll succeeds with no records, and the 7 ns are never reported. And `exit`
+  with another table's `Task` ends this one's task, if it has the same id and slot. An id given to
+  `new` would catch other tables. Restored copies would need a `restore` call that makes readers
+  start over, or a table that can't be copied.
+- **May a fast reader make a slow one miss exits?** It can now. With 100 busy tasks and 4096
+  entries, a lone monitor saw 10 of 10 short jobs. With another polling 50 times as often, it
+  started over every time and saw none, though its totals were right. The alternatives are to limit
+  how often a reader may poll, or to have the table know its readers and merge entries for them.
+- **Should a snapshot's length follow the tasks that are alive?** It follows the most that ever
+  were. After a burst of a million, with one task left, 4096 entries and 8 births between reads, a
+  snapshot started over 100 times out of 100. With 8192 entries it finished. An index of the live
+  slots would shorten it, at a cost to each spawn and exit.
+- **Is 2^64 ns enough for the total?** That's 584 years of processor time, which 1024 busy cores use
+  in 208 days. A charge that would pass it is refused. The alternative is a wider total.
 - **Who adopts an orphan?** SPEC.md doesn't say. The table leaves that to the kernel, so a child
   names its dead parent until the kernel calls `set_parent`.
 - **Which reader is "the oldest"?** Here it's the one that's furthest behind in the history, and not
