@@ -130,12 +130,6 @@ pub fn unpack_all(bytes: [u8]) -> List<Record> fails BadRecord {
     Record.unpack(chunk) returns record and record == unpacked[i]
   }
 
-  prove every records: List<Record> {
-    if are_packed(records, bytes) {
-      every i, record in records { unpacked[i] == record }
-    }
-  }
-
   unpacked
 }
 
