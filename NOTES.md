@@ -1,28 +1,7 @@
 # Notes
 
 ## Open questions
-- **Will a kernel have several tables, or restore a copy of one?** A cursor or a `Task` isn't
-  checked against its table. Copy a table, open and read a cursor, restore the copy and charge a
-  task 7 ns: the next poll succeeds with no records, and the 7 ns are never reported. And `exit`
-  with another table's `Task` ends this one's task, if it has the same id and slot. An id given to
-  `new` would catch other tables. Restored copies would need a `restore` call that makes readers
-  start over, or a table that can't be copied.
-- **May a fast reader make a slow one miss exits?** It can now. With 100 busy tasks and 4096
-  entries, a lone monitor saw 10 of 10 short jobs. With another polling 50 times as often, it
-  started over every time and saw none, though its totals were right. The alternatives are to limit
-  how often a reader may poll, or to have the table know its readers and merge entries for them.
-- **Should a snapshot's length follow the tasks that are alive?** It follows the most that ever
-  were. After a burst of a million, with one task left, 4096 entries and 8 births between reads, a
-  snapshot started over 100 times out of 100. With 8192 entries it finished. An index of the live
-  slots would shorten it, at a cost to each spawn and exit.
-- **Is 2^64 ns enough for the total?** That's 584 years of processor time, which 1024 busy cores use
-  in 208 days. A charge that would pass it is refused. The alternative is a wider total.
-- **Who adopts an orphan?** SPEC.md doesn't say. The table leaves that to the kernel, so a child
-  names its dead parent until the kernel calls `set_parent`.
-- **Which reader is "the oldest"?** Here it's the one that's furthest behind in the history, and not
-  the one that opened first. One that stays within `history_size` entries never has to start over.
-- **How can totals be complete if a snapshot lists only live tasks?** A cursor also carries the
-  processor time of the tasks that had exited before it was opened. The sum starts from there.
+None.
 
 ## Rules that must always hold
 1. A snapshot lists every task that was alive at its opening exactly once, as it was then, and no
@@ -36,15 +15,22 @@
 6. One read does a bounded amount of work, however large the table and the history are. It always
    makes progress, and goes on until its buffer is full, its steps are used or its cursor is done.
 7. A packed record reads back as exactly what was packed.
-8. A kernel's call changes only its own task, and only as it was asked to. A call that's refused,
-   the kernel's or a reader's, changes nothing.
+8. A kernel's call changes only its own task and the figures of that task's groups, and only as it
+   was asked to. A call that's refused, the kernel's or a reader's, changes nothing.
+9. Every nanosecond belongs for good to the group that it was charged in. The times that a group
+   cursor reports add up, from zero, to each group's time and to the kernel's total, however many
+   exits I missed.
+10. A group cursor shows one moment, whatever happens while I read it, or tells me to start over.
+11. No kernel call allocates, waits for a reader, or does more work as groups and readers multiply.
+12. Group readers never use up the tasks' history, nor task readers the groups'.
 
 ## Other rules
-- A snapshot's records come in no promised order. A poll's come in the order of each task's first
-  change, so a parent's birth comes before its child's.
+- A task snapshot's records come in no promised order. A task poll's come in the order of each
+  task's first change, so a parent's birth comes before its child's.
 - A task that changed and changed back between two views isn't reported, and setting a field to the
   value that it has uses no history.
-- An exit is final, with no zombie state. Its record has the task's last parent, time and memory.
+- An exit is final, with no zombie state. Its record has the task's last parent, time, memory
+  and group.
 - A new task is runnable. Any live state may follow any other, and a task in any of them may be
   charged.
 - A spawn is refused if `max_tasks` tasks are alive or its parent isn't. A charge is refused if the
@@ -52,3 +38,11 @@
 - A poll is refused with `unfinished` until its cursor is done, and a read with `buffer_too_small`
   if the buffer has no room for one record. The cursor can still be used after either.
 - `start_over` is final for that cursor, and it's given even if the cursor had nothing left to read.
+- A spawn or a move is refused with `no_such_group` for any number that the table lacks, even one
+  that's negative or doesn't fit in 16 bits, but only if no other refusal applies. Looking up such
+  a group's figures gives none.
+- A move to the group that a task is already in succeeds, and uses neither history.
+- A group's memory counts as it's shown. A change that leaves it at 2^64 - 1 uses no history, and
+  isn't reported.
+- A poll reports a group whose figures have gone back to all zero, so 48 zero bytes are a group's
+  record. Unpacking one refuses only a wrong size, or a group number above 65,535.

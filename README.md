@@ -55,11 +55,6 @@ A cursor is a plain value that the table knows nothing about. There can be any n
 be closed, and a copy reads the same records again. To share a table among cores, put it behind a
 lock, as tests/cores.tests does.
 
-**Use a `Cursor` or a `Task` only with the table that it came from,** as that isn't checked. With
-another table, a cursor may panic or silently miss changes, and a `Task` may act on the wrong task.
-A copy of a table is another table. So if the kernel restores a checkpoint, every monitor has to
-`open` a new cursor, and the handles of tasks that were spawned since then have to be dropped.
-
 **Totals.** Start from `cursor.totals.exited_cpu_ns` at the opening, and add each record's
 `cpu_delta_ns`. Whenever the cursor is done, the sum is `cursor.totals.cpu_ns`, which was the
 kernel's total when the cursor was opened or last polled.
@@ -71,9 +66,23 @@ overwritten, its `read` and `poll` fail with `ReadError.start_over`. It should t
 knows, and `open` a new cursor, whose totals include the exits that it missed.
 
 Make `history_size` large enough for all the entries that are saved from a reader's `open` or `poll`
-until it has read its next poll. With less, that reader may have to start over every time. A
-snapshot takes a step for each slot that was ever used, so one burst of tasks makes all later
-snapshots longer.
+until it has read its next poll. With less, that reader may have to start over every time.
+
+## Limits
+- **A kernel has one table, and never rewinds it.** A cursor or a `Task` isn't checked against its
+  table. With another table, a cursor may panic or silently miss changes, and a `Task` may act on
+  the wrong task. A copy of a table is another table.
+- **A fast reader may make a slow one start over,** even every time. The slow one's totals are
+  still right, but it misses exit records.
+- **The reader that starts over is the one that's furthest behind** in the history, and not the one
+  that opened first. One that stays within the history's size never has to.
+- **A task snapshot's length follows the most tasks that were ever alive.** It takes a step for each
+  slot that was ever used, so one burst of tasks makes all later snapshots longer.
+- **A task snapshot has no records of earlier exits.** Their time is in its `totals.exited_cpu_ns`.
+- **The total processor time stops at 2^64 - 1 ns.** That's 584 years, which 1024 busy cores use in
+  208 days. A charge that would pass it is refused.
+- **The table adopts no orphans.** A child names its dead parent until the kernel calls
+  `set_parent`.
 
 ## A packed record
 A record is 48 bytes, and its numbers are little-endian. `Record.unpack` reads one without
