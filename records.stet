@@ -10,7 +10,18 @@ pub const no_parent: TaskId = 0
 
 pub type State = runnable | running | sleeping | blocked | stopped | exited(i32)
 
-pub data Status { id: TaskId, parent: TaskId, state: State, cpu_ns: u64, memory_bytes: u64 }
+// Groups are numbered from 0.
+pub type GroupId = u16
+
+// `cpu_ns` is all of the task's time, even what it was charged while it was in other groups.
+pub data Status {
+  id: TaskId,
+  parent: TaskId,
+  state: State,
+  cpu_ns: u64,
+  memory_bytes: u64,
+  group: GroupId = 0,
+}
 
 pub fn Status.is_alive(self) -> Bool { @state is not :exited(_) }
 
@@ -31,7 +42,7 @@ const memory_at = 32
 const exit_code_at = 40
 const state_at = 44
 const event_at = 45
-const padding_at = 46
+const group_at = 46
 
 // The bytes weren't written by `pack`.
 pub data BadRecord {}
@@ -54,7 +65,7 @@ pub fn Record.pack(self, edit out: [u8]) {
   out.store_le32(exit_code_at, u32.wrap(exit_code))
   out[state_at] = state_code(@status.state)
   out[event_at] = event_code(@event)
-  out.store_le16(padding_at, 0)
+  out.store_le16(group_at, @status.group)
 }
 
 // Reads one record, which has to be all of `bytes`.
@@ -81,6 +92,7 @@ pub fn Record.unpack(bytes: [u8]) -> Record fails BadRecord {
       state: state_of(bytes[state_at], exit_code) else fail BadRecord {},
       cpu_ns: bytes.load_le64(cpu_at),
       memory_bytes: bytes.load_le64(memory_at),
+      group: bytes.load_le16(group_at),
     },
     cpu_delta_ns: bytes.load_le64(cpu_delta_at),
   }
@@ -107,8 +119,7 @@ spec fn is_packed(record: Record, bytes: [u8]) -> Bool {
       == if status.state is :exited(code) { u32.wrap(code) } else { 0 }
     and bytes[44] == state_code(status.state)
     and bytes[45] == event_code(record.event)
-    and bytes[46] == 0
-    and bytes[47] == 0
+    and little_endian(bytes[46..48]) == status.group
 }
 
 // Reads records that lie end to end. It fails if the last one is cut off.

@@ -11,6 +11,9 @@ must only panic explicitly
 // A slot's number has to fit in a u32.
 pub type MaxTasks = Int where 1 <= it < 1 << 32
 
+// A group's number has to fit in a record's last two bytes.
+pub type GroupCount = Int where 1 <= it <= 1 << 16
+
 // Only `exit` can end a task.
 pub type LiveState = State where it is not :exited(_)
 
@@ -24,7 +27,13 @@ Task is Equal
 pub data Totals { alive: Size = 0, cpu_ns: u64 = 0, exited_cpu_ns: u64 = 0 }
 
 // Why the table refused a change. A refusal changes nothing, and no reader can cause one.
-pub type Refusal = table_full | no_such_task | no_such_parent | parent_not_older | cpu_overflow
+pub type Refusal =
+  | table_full
+  | no_such_task
+  | no_such_parent
+  | parent_not_older
+  | cpu_overflow
+  | no_such_group
 
 Refusal is Shown {
   fn text(self) -> Text {
@@ -34,6 +43,7 @@ Refusal is Shown {
       :no_such_parent => "the parent isn't alive"
       :parent_not_older => "a parent has to be older than its child"
       :cpu_overflow => "the total processor time would pass 2^64 - 1 ns"
+      :no_such_group => "the table has no group with that number"
     }
   }
 }
@@ -47,6 +57,7 @@ pub type TaskTable {
   slots_used: Size = 0,
   last_id: TaskId = 0,
   pub readonly totals: Totals = Totals {},
+  pub readonly group_count: GroupCount,
 }
   // The ledger is up to date.
   claim @history.ledger.slots == @slots and @history.ledger.tasks.size == @last_id
@@ -76,7 +87,15 @@ pub type TaskTable {
   claim every pub method except [charge] { @totals.cpu_ns == old @totals.cpu_ns }
 
   // A monitor never changes a task, or what the kernel finds through its handle.
-  claim every pub method except [spawn, charge, set_state, set_memory, set_parent, exit] {
+  claim every pub method except [
+    spawn,
+    charge,
+    set_state,
+    set_memory,
+    set_parent,
+    set_group,
+    exit,
+  ] {
     identical(@slots, old @slots)
       and @tasks() == (old self).tasks()
       and every task: Task { @status(task) == (old self).status(task) }
@@ -129,14 +148,20 @@ spec fn TaskTable.differs_by(self, before: TaskTable, task: Task, status: Status
 }
 
 // Allocates all the memory that the table will ever use.
-pub fn TaskTable.new(max_tasks: MaxTasks, history_size: HistorySize) -> TaskTable {
+pub fn TaskTable.new(
+  max_tasks: MaxTasks,
+  history_size: HistorySize,
+  group_count: GroupCount = 1,
+) -> TaskTable {
   claim result.slots.size == max_tasks and result.history.ring.size == history_size
   claim result.totals == Totals {} and result.tasks() == []
 
   slots = List.filled(max_tasks, never_used)
   history = History.new(history_size, slots)
-  TaskTable { slots, history, vacant: List.filled_by(max_tasks, slot => u32(slot)) }
+  TaskTable { slots, history, vacant: List.filled_by(max_tasks, slot => u32(slot)), group_count }
 }
+
+fn TaskTable.has_group(self, group: Int) -> Bool { 0 <= group < @group_count }
 
 pub fn TaskTable.is_alive(self, task: Task) -> Bool {
   @slots.get(task.slot) is some(slot) and slot.status.id == task.id and slot.status.is_alive()
@@ -150,27 +175,63 @@ pub fn TaskTable.status(self, task: Task) -> Status? {
   if @is_alive(task) { @slots[task.slot].status } else { none }
 }
 
-// Adds a runnable task that has used no processor time yet.
-pub fn TaskTable.spawn(edit self, parent: Task? = none, memory_bytes: u64 = 0) -> Task
-    fails Refusal {
+// Adds a runnable task that has used no processor time yet. Unless it's given a group, it takes its
+// parent's, or 0 if it has no parent.
+pub fn TaskTable.spawn(
+  edit self,
+  parent: Task? = none,
+  memory_bytes: u64 = 0,
+  group: Int? = none,
+) -> Task fails Refusal {
   spec has_dead_parent = parent is some(task) and not (old self).is_alive(task)
+  spec has_bad_group = group is some(number) and not 0 <= number < old @group_count
 
   claim terminates
   claim never allocates
   claim never panics except [out_of_ids, out_of_positions]
-  claim fails == (old @totals.alive == @slots.size or has_dead_parent)
+  claim fails == (old @totals.alive == @slots.size or has_dead_parent or has_bad_group)
+  claim (fails :no_such_group)
+    == (has_bad_group and not has_dead_parent and old @totals.alive < @slots.size)
   claim if succeeds { @is_alive(result) } else { identical(self, old self) }
   claim if succeeds {
     id = result.id
-    born = Status { id, parent: parent?.id else 0, state: :runnable, cpu_ns: 0, memory_bytes }
+    parents_group = if parent is some(task) and (old self).status(task) is some(was) {
+      was.group
+    } else {
+      0
+    }
+
+    born = Status {
+      id,
+      parent: parent?.id else 0,
+      state: :runnable,
+      cpu_ns: 0,
+      memory_bytes,
+      group: u16(group else parents_group),
+    }
+
     id == old @last_id + 1 and @last_id == id and @differs_by(old self, result, born)
   }
 
-  if parent is some(task) and not @is_alive(task) { fail :no_such_parent }
+  inherited: GroupId = if parent is some(task) {
+    @status(task)?.group else fail :no_such_parent
+  } else {
+    0
+  }
+
   slot = @vacant.get(@totals.alive) else fail :table_full
+  if group is some(number) and not @has_group(number) { fail :no_such_group }
   id = @last_id.checked_add(1) else out_of_ids()
   parent_id = parent?.id else no_parent
-  status = Status { id, parent: parent_id, state: :runnable, cpu_ns: 0, memory_bytes }
+  status = Status {
+    id,
+    parent: parent_id,
+    state: :runnable,
+    cpu_ns: 0,
+    memory_bytes,
+    group: u16(group else inherited),
+  }
+
   @history.overwrite(edit @slots, slot, status)
   @slots_used = max(@slots_used, Int(slot) + 1)
   @last_id = id
@@ -247,6 +308,23 @@ pub fn TaskTable.set_parent(edit self, task: Task, parent: Task) fails Refusal {
   // Otherwise a task could become its own ancestor, and a monitor's walk up the tree wouldn't end.
   if parent.id >= task.id { fail :parent_not_older }
   @history.overwrite(edit @slots, task.slot, Status { ..status, parent: parent.id })
+}
+
+// Moves a task to another group. Its children stay where they are.
+pub fn TaskTable.set_group(edit self, task: Task, group: Int) fails Refusal {
+  claim terminates
+  claim never allocates
+  claim never panics except [out_of_positions]
+  claim succeeds == ((old self).is_alive(task) and 0 <= group < @group_count)
+  claim (fails :no_such_task) == not (old self).is_alive(task)
+  claim if fails { identical(self, old self) }
+  claim if succeeds and (old self).status(task) is some(was) {
+    @differs_by(old self, task, Status { ..was, group: u16(group) })
+  }
+
+  status = @status(task) else fail :no_such_task
+  if not @has_group(group) { fail :no_such_group }
+  @history.overwrite(edit @slots, task.slot, Status { ..status, group: u16(group) })
 }
 
 // Ends a task, and frees its slot at once. Its children are left as they are.

@@ -18,4 +18,16 @@ pub fn read_rest(table: TaskTable, edit cursor: Cursor) -> List<Record> {
   records
 }
 
+// Returns a cursor whose snapshot has been read.
+pub fn caught_up(edit table: TaskTable) -> Cursor {
+  var cursor = table.open()
+  _ = read_rest(table, edit cursor)
+  cursor
+}
+
+pub fn poll_all(edit table: TaskTable, edit cursor: Cursor) -> List<Record> {
+  table.poll(edit cursor)
+  read_rest(table, edit cursor)
+}
+
 pub fn ids(records: [Record]) -> List<u64> { records.map(record => record.status.id) }

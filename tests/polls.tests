@@ -1,17 +1,5 @@
-import taskwatch { Cursor, Event, Record, TaskTable }
-import ./helpers { ids, read_rest, read_some }
-
-// Returns a cursor whose snapshot has been read.
-fn caught_up(edit table: TaskTable) -> Cursor {
-  var cursor = table.open()
-  _ = read_rest(table, edit cursor)
-  cursor
-}
-
-fn poll_all(edit table: TaskTable, edit cursor: Cursor) -> List<Record> {
-  table.poll(edit cursor)
-  read_rest(table, edit cursor)
-}
+import taskwatch { Event, Record, TaskTable }
+import ./helpers { caught_up, ids, poll_all, read_rest, read_some }
 
 fn summary(records: [Record]) -> List<(Event, u64, u64)> {
   records.map(record => (record.event, record.status.id, record.cpu_delta_ns))
