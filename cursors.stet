@@ -24,26 +24,33 @@ ReadError is Shown {
 
 // A reader's place. The table keeps nothing for it, so it needn't be closed, and a copy reads the
 // same records again. Use it only with the table that it came from.
-pub type Cursor {
+pub type Cursor = CursorOn<Status>
+
+pub type CursorOn<R: Row> {
   // The table's totals at the moment that the cursor presents.
   pub readonly totals: Totals,
   view: Position,
-  pass: Pass,
+  pass: Pass<R>,
   // The table's ledger at that moment.
-  now: ProofOnly<Ledger>,
+  now: ProofOnly<Ledger<R>>,
 }
 
-type Pass = snapshot(Listing) | poll(Changes)
+type Pass<R: Row> = snapshot(Listing) | poll(Changes<R>)
 
 // A snapshot visits the slots in order. `walk` is how far back it has followed this one's versions.
 type Listing { slot: Size = 0, slot_count: Size, walk: Position? = none }
 
 // A poll visits the entries that were saved between the last view, `since`, and the new one. `walk`
-// is how far forward it has followed the versions of the task whose first entry is `at`.
-type Changes { since: Position, at: Position, walk: Position? = none, before: ProofOnly<Ledger> }
+// is how far forward it has followed the versions of the row whose first entry is `at`.
+type Changes<R: Row> {
+  since: Position,
+  at: Position,
+  walk: Position? = none,
+  before: ProofOnly<Ledger<R>>,
+}
 
 // Whether the snapshot, or the latest poll, has been read to its end.
-pub fn Cursor.is_done(self) -> Bool {
+pub fn CursorOn.is_done(self) -> Bool {
   match @pass {
     :snapshot(listing) => listing.slot >= listing.slot_count
     :poll(changes) => changes.at >= @view
@@ -51,7 +58,7 @@ pub fn Cursor.is_done(self) -> Bool {
 }
 
 // The cursor will never need an entry from before this position.
-fn Cursor.oldest_needed(self) -> Position {
+fn CursorOn.oldest_needed(self) -> Position {
   match @pass {
     :snapshot(_) => @view
     :poll(changes) => changes.at
@@ -66,49 +73,60 @@ pub fn TaskTable.open(edit self) -> Cursor {
   claim result.totals == @totals and @lag(result) == 0
   claim @owns(result) and result.tasks() == @tasks()
   claim is_snapshot(result.owed(), @tasks())
-  claim @steps_left(result) <= @slots.size
+  claim @steps_left(result) <= @task_rows.slots.size
   claim @totals.exited_cpu_ns + reported_ns(result.owed()) == @totals.cpu_ns
 
+  @task_rows.open(@totals)
+}
+
+fn Rows.open(edit self, totals: Totals) -> CursorOn<R> {
   proof snapshot_plan_is_right(@history.ledger, @slots_used)
-  pass = Pass.snapshot(Listing { slot_count: @slots_used })
-  Cursor { totals: @totals, view: @history.take_view(), pass, now: @history.ledger }
+  pass: Pass<R> = :snapshot(Listing { slot_count: @slots_used })
+  CursorOn { totals, view: @history.take_view(), pass, now: @history.ledger }
 }
 
 // Moves a cursor that's done on to the table as it stands now. Reading it then gives one record for
-// each task that differs from its last view, in the order of their first changes.
-pub fn TaskTable.poll(edit self, edit cursor: Cursor) fails ReadError {
+// each row that differs from its last view, in the order of their first changes.
+pub fn TaskTable.poll<R: Row>(edit self, edit cursor: CursorOn<R>) fails ReadError {
   claim terminates
   claim never allocates
   claim never panics
   claim (fails :start_over) == (old self).has_lost(old cursor)
   claim succeeds == ((old cursor).is_done() and not (old self).has_lost(old cursor))
   claim never fails :buffer_too_small
-  claim if succeeds { cursor.totals == @totals and cursor.tasks() == @tasks() }
-  claim if succeeds { @lag(cursor) == @history.end - (old cursor).view }
+  claim if succeeds {
+    cursor.totals == @totals and cursor.rows() == R.rows_in(self).all()
+  }
+
+  claim if succeeds {
+    @lag(cursor) == R.rows_in(self).history.end - (old cursor).view
+  }
+
   claim if succeeds and (old self).owns(old cursor) {
     @owns(cursor)
-      and is_poll(cursor.owed(), (old cursor).tasks(), @tasks())
+      and is_poll(cursor.owed(), (old cursor).rows(), cursor.rows())
       and are_in_order(cursor.owed(), first_changes((old cursor).now, cursor.now))
       and are_births_in_order(cursor.owed())
       and (old cursor).totals.cpu_ns + reported_ns(cursor.owed()) == @totals.cpu_ns
-      and @steps_left(cursor) <= 2 * @history_size()
+      and @steps_left(cursor) <= 2 * R.rows_in(self).history.ring.size
   }
 
   // A refused poll loses nothing for this reader, and uses up no history for the others.
   claim if fails { identical(cursor, old cursor) and identical(self, old self) }
 
-  if not @history.reaches(cursor.oldest_needed()) { fail :start_over }
+  if not R.rows_in(self).history.reaches(cursor.oldest_needed()) { fail :start_over }
   if not cursor.is_done() { fail :unfinished }
-  proof if @owns(cursor) { poll_plan_is_right(cursor.now, @history.ledger) }
-  pass = Pass.poll(Changes { since: cursor.view, at: cursor.view, before: cursor.now })
-  cursor = Cursor { totals: @totals, view: @history.take_view(), pass, now: @history.ledger }
+  now = R.rows_in(self).history.ledger
+  proof if @owns(cursor) { poll_plan_is_right(cursor.now, now) }
+  pass: Pass<R> = :poll(Changes { since: cursor.view, at: cursor.view, before: cursor.now })
+  cursor = CursorOn { totals: @totals, view: R.take_view(edit self), pass, now }
 }
 
 // Packs the cursor's next records into the start of `buffer`, and returns their size in bytes. It
 // stops after `max_steps` steps, so a size of 0 doesn't mean the end. Only `is_done` does.
-pub fn TaskTable.read(
+pub fn TaskTable.read<R: Row>(
   self,
-  edit cursor: Cursor,
+  edit cursor: CursorOn<R>,
   edit buffer: [u8],
   max_steps: MaxSteps = default_max_steps,
 ) -> Size fails ReadError {
@@ -123,7 +141,7 @@ pub fn TaskTable.read(
   claim (fails :start_over) == (buffer.size >= record_size and @has_lost(old cursor))
   claim never fails :unfinished
   claim if fails { identical(cursor, old cursor) and buffer == old buffer }
-  claim cursor.totals == (old cursor).totals and cursor.tasks() == (old cursor).tasks()
+  claim cursor.totals == (old cursor).totals and cursor.rows() == (old cursor).rows()
   claim @lag(cursor) <= @lag(old cursor)
 
   // It gives the next of the records that are owed, and leaves the rest of the buffer alone.
@@ -134,20 +152,19 @@ pub fn TaskTable.read(
   }
 
   // It takes at most `max_steps` steps, and only stops when it has to.
-  claim TaskTable.step.calls.size <= max_steps
+  claim Rows.step.calls.size <= max_steps
   claim if succeeds {
-    cursor.is_done() or buffer.size - result < record_size or TaskTable.step.calls.size == max_steps
+    cursor.is_done() or buffer.size - result < record_size or Rows.step.calls.size == max_steps
   }
 
   // Each step takes the cursor exactly one step nearer its end, even if it gives no record.
-  claim if is_owned {
-    @steps_left(cursor) == steps_before - TaskTable.step.calls.size
-  }
+  claim if is_owned { @steps_left(cursor) == steps_before - Rows.step.calls.size }
 
   claim if succeeds and is_owned { cursor.is_done() or @steps_left(cursor) < steps_before }
 
+  rows = R.rows_in(self)
   if buffer.size < record_size { fail :buffer_too_small }
-  if not @history.reaches(cursor.oldest_needed()) { fail :start_over }
+  if not rows.history.reaches(cursor.oldest_needed()) { fail :start_over }
 
   var size = 0
   for steps in 0..max_steps {
@@ -158,7 +175,7 @@ pub fn TaskTable.read(
     }
 
     if cursor.is_done() or buffer.size - size < record_size { break }
-    record = @step(edit cursor) else continue
+    record = rows.step(edit cursor) else continue
     record.pack(edit buffer[size..size + record_size])
     size += record_size
   }
@@ -166,13 +183,13 @@ pub fn TaskTable.read(
   size
 }
 
-fn TaskTable.step(self, edit cursor: Cursor) -> Record? {
+fn Rows.step(self, edit cursor: CursorOn<R>) -> R.Record? {
   require not cursor.is_done()
   proved require not @has_lost(cursor)
 
   claim @lag(cursor) <= @lag(old cursor)
   claim if @owns(old cursor) { @steps_left(cursor) == @steps_left(old cursor) - 1 }
-  claim identical(cursor, Cursor { ..old cursor, pass: cursor.pass })
+  claim identical(cursor, CursorOn { ..old cursor, pass: cursor.pass })
   claim if @owns(old cursor) {
     @owns(cursor)
       and (old cursor).owed()
@@ -186,12 +203,12 @@ fn TaskTable.step(self, edit cursor: Cursor) -> Record? {
 }
 
 // Goes back one version in the listing's slot, or reports the slot if this is the view's version.
-fn TaskTable.list_step(
+fn Rows.list_step(
   self,
   edit listing: Listing,
   view: Position,
-  now: ProofOnly<Ledger>,
-) -> Record? {
+  now: ProofOnly<Ledger<R>>,
+) -> R.Record? {
   spec was = old listing
   spec is_owned = @has_view(view, now) and is_listing_in_step(was, view, @history.ledger)
 
@@ -221,17 +238,16 @@ fn TaskTable.list_step(
 
   listing.walk = none
   listing.slot += 1
-  if not version.status.is_alive() { return none }
-  Record { event: :listed, status: version.status, cpu_delta_ns: version.status.cpu_ns }
+  version.status.snapshot_record()
 }
 
-// Goes forward one version of a task, or reports the task if that reaches the view's version.
-fn TaskTable.poll_step(
+// Goes forward one version of a row, or reports the row if that reaches the view's version.
+fn Rows.poll_step(
   self,
-  edit changes: Changes,
+  edit changes: Changes<R>,
   view: Position,
-  now: ProofOnly<Ledger>,
-) -> Record? {
+  now: ProofOnly<Ledger<R>>,
+) -> R.Record? {
   spec was = old changes
   spec is_owned = @has_view(view, now) and is_poll_in_step(was, now)
 
@@ -270,8 +286,8 @@ fn TaskTable.poll_step(
   first = @history.at(changes.at)
   before = first.version.status
 
-  // A task that already has an entry in this poll was reported from that one. An entry that holds
-  // an exited task is the birth of the slot's next task, so it's always that task's first.
+  // A row that already has an entry in this poll was reported from that one. An entry that holds
+  // a dead row is the birth of the slot's next row, so it's always that row's first.
   if before.is_alive() and first.version.previous >= changes.since {
     changes.at += 1
     return none
@@ -291,27 +307,12 @@ fn TaskTable.poll_step(
 
   changes.walk = none
   changes.at += 1
-  if before.is_alive() { change_record(before, after) } else { birth_record(after) }
+  after.poll_record(before)
 }
 
-fn birth_record(status: Status) -> Record {
-  event: Event = if status.is_alive() { :born } else { :born_and_exited }
-  Record { event, status, cpu_delta_ns: status.cpu_ns }
-}
+fn Rows.current(self, slot: Int) -> Version<R> { @slots.get(slot) else not_this_tables_cursor() }
 
-// Returns none for a task that changed and then changed back.
-fn change_record(before: Status, after: Status) -> Record? {
-  if after == before { return none }
-  Record {
-    event: if after.is_alive() { :changed } else { :exited },
-    status: after,
-    cpu_delta_ns: after.cpu_ns.checked_sub(before.cpu_ns) else not_this_tables_cursor(),
-  }
-}
-
-fn TaskTable.current(self, slot: Int) -> Version { @slots.get(slot) else not_this_tables_cursor() }
-
-// With the table's own cursor, every slot is in range and no task's time falls.
+// With the table's own cursor, every slot is in range and no row's time falls.
 fn not_this_tables_cursor() -> never {
   panic("a cursor is only used with the table that it came from")
 }

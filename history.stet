@@ -19,38 +19,34 @@ type Position = Int where it >= not_saved
 const not_saved = -1
 
 // `previous` is where the slot's version before this one was saved.
-type Version { status: Status, previous: Position }
-
-// A slot keeps its task's last status until another task moves in, so every vacant one looks
-// exited.
-const never_used = Version {
-  status: Status { id: 0, parent: no_parent, state: :exited(0), cpu_ns: 0, memory_bytes: 0 },
-  previous: not_saved,
-}
+type Version<R: Row> { status: R, previous: Position }
 
 // `next` is where the slot's version after this one was saved, if it has been. Snapshots follow a
 // slot's versions back by `previous`, and polls follow a task's forward by `next`.
-type Entry { version: Version, slot: u32, next: Position = not_saved }
+type Entry<R: Row> { version: Version<R>, slot: u32, next: Position = not_saved }
 
-type History {
-  ring: List<Entry>,
+type History<R: Row> {
+  ring: List<Entry<R>>,
   end: Position = 0,
   newest_view: Position = 0,
-  ledger: ProofOnly<Ledger>,
+  ledger: ProofOnly<Ledger<R>>,
 } where ring.size.is_power_of_two()
 
 // Code can't compare ledgers, which only proofs keep.
-History is Equal {
-  fn equals(self, other: History) -> Bool {
+History<R: Row> is Equal {
+  fn equals(self, other: History<R>) -> Bool {
     @ring == other.ring and @end == other.end and @newest_view == other.newest_view
   }
 }
 
-fn History.new(size: HistorySize, slots: [Version]) -> History {
-  proved require every slot in slots { slot == never_used }
+fn History.new(size: HistorySize, slots: [Version<R>]) -> History<R> {
+  proved require every slot, version in slots { is_blank(version, slot) }
 
   History {
-    ring: List.filled(size, Entry { version: never_used, slot: 0 }),
+    ring: List.filled(size, Entry {
+      version: Version { status: R.blank(0), previous: not_saved },
+      slot: 0,
+    }),
     ledger: proof_only(Ledger { slots }),
   }
 }
@@ -58,7 +54,7 @@ fn History.new(size: HistorySize, slots: [Version]) -> History {
 // Whether everything that was saved from this position on is still in the ring.
 fn History.reaches(self, position: Position) -> Bool { position >= @end - @ring.size }
 
-fn History.at(self, position: Position) -> edit Entry { @ring[position & (@ring.size - 1)] }
+fn History.at(self, position: Position) -> edit Entry<R> { @ring[position & (@ring.size - 1)] }
 
 fn History.prefetch(self, position: Position) { @ring.prefetch(position & (@ring.size - 1)) }
 
@@ -72,18 +68,18 @@ fn History.take_view(edit self) -> Position {
 //
 // A birth always saves what was in the slot. That one entry tells polls of the new task, and keeps
 // the exit record of the task before it, which no view may ever have seen alive.
-fn History.overwrite(edit self, edit slots: [Version], slot: u32, status: Status) {
+fn History.overwrite(edit self, edit slots: [Version<R>], slot: u32, status: R) {
   require slot < slots.size
   proved require @matches_ledger() and @ledger.slots == slots and @ledger.allows(slot, status)
 
   claim slots == (old slots).with_item_at(slot, Version { status, previous: slots[slot].previous })
   claim @matches_ledger() and @ledger.slots == slots
-  claim @ledger.tasks == put((old @ledger).tasks, status.id, status)
-  claim @ledger.homes == put((old @ledger).homes, status.id, Int(slot))
+  claim @ledger.rows == put((old @ledger).rows, status.number(), status)
+  claim @ledger.homes == put((old @ledger).homes, status.number(), Int(slot))
   claim continues(@ledger, old @ledger, @newest_view)
   claim @ring.size == old @ring.size and @newest_view == old @newest_view
   claim old @end <= @end <= old @end + 1
-  claim if @ledger.tasks == (old @ledger).tasks { @end == old @end }
+  claim if @ledger.rows == (old @ledger).rows { @end == old @end }
 
   edit current = slots[slot]
   is_birth = not current.status.is_alive()
@@ -97,7 +93,7 @@ fn History.overwrite(edit self, edit slots: [Version], slot: u32, status: Status
   current.status = status
 }
 
-fn History.save(edit self, version: Version, slot: u32) -> Position {
+fn History.save(edit self, version: Version<R>, slot: u32) -> Position {
   position = @end
 
   // If the slot's last entry has left the ring, its place now belongs to another.

@@ -3,16 +3,23 @@
 part of taskwatch
 
 // The cursor came from this table, or from an earlier state of it.
-pub spec fn TaskTable.owns(self, cursor: Cursor) -> Bool {
+pub spec fn TaskTable.owns<R: Row>(self, cursor: CursorOn<R>) -> Bool {
+  R.rows_in(self).owns(cursor)
+}
+
+spec fn Rows.owns(self, cursor: CursorOn<R>) -> Bool {
   is_in_step(cursor, @history.ledger, @history.newest_view)
 }
 
-// Every task that had ever lived at the moment that the cursor presents, as it was then.
-pub spec fn Cursor.tasks(self) -> [Status] { @now.tasks }
+// Every row that had ever lived at the moment that the cursor presents, as it was then.
+pub spec fn CursorOn.rows(self) -> [R] { @now.rows }
+
+// The same, by the name that reads better for a task cursor.
+pub spec fn CursorOn.tasks(self) -> [R] { @rows() }
 
 // The records that the cursor has yet to give, in order. Only the cursor decides them, so nothing
 // that the kernel or another reader does can change them.
-pub spec fn Cursor.owed(self) -> [Record] {
+pub spec fn CursorOn.owed(self) -> [R.Record] {
   claim if @is_done() and @view == @now.changes.size { result == [] }
 
   match @pass {
@@ -22,16 +29,22 @@ pub spec fn Cursor.owed(self) -> [Record] {
 }
 
 // How many entries have been saved, counting from the oldest one that the cursor may still need.
-pub spec fn TaskTable.lag(self, cursor: Cursor) -> Int {
+pub spec fn TaskTable.lag<R: Row>(self, cursor: CursorOn<R>) -> Int { R.rows_in(self).lag(cursor) }
+
+spec fn Rows.lag(self, cursor: CursorOn<R>) -> Int {
   @history.end - if cursor.pass is :poll(changes) { changes.at } else { cursor.view }
 }
 
-pub spec fn TaskTable.history_size(self) -> Int { @history.ring.size }
+pub spec fn TaskTable.history_size(self) -> Int { @task_rows.history.ring.size }
 
-spec fn TaskTable.has_lost(self, cursor: Cursor) -> Bool { @lag(cursor) > @history_size() }
+spec fn TaskTable.has_lost<R: Row>(self, cursor: CursorOn<R>) -> Bool {
+  R.rows_in(self).has_lost(cursor)
+}
+
+spec fn Rows.has_lost(self, cursor: CursorOn<R>) -> Bool { @lag(cursor) > @history.ring.size }
 
 // The bytes are the first of the records that `earlier` owed, and this cursor owes the rest.
-pub spec fn Cursor.has_given(self, earlier: Cursor, bytes: [u8]) -> Bool {
+pub spec fn CursorOn.has_given(self, earlier: CursorOn<R>, bytes: [u8]) -> Bool {
   owed = earlier.owed()
   count = bytes.size / record_size
   count <= owed.size and are_packed(owed[..count], bytes) and @owed() == owed[count..]
@@ -39,9 +52,13 @@ pub spec fn Cursor.has_given(self, earlier: Cursor, bytes: [u8]) -> Bool {
 
 // How many more steps the cursor needs if the table stays as it is. That's one for each slot or
 // entry that it has yet to visit, and one for each link that it has yet to follow.
-pub spec fn TaskTable.steps_left(self, cursor: Cursor) -> Int {
+pub spec fn TaskTable.steps_left<R: Row>(self, cursor: CursorOn<R>) -> Int {
   claim result >= 0 and (result == 0) == cursor.is_done()
 
+  R.rows_in(self).steps_left(cursor)
+}
+
+spec fn Rows.steps_left(self, cursor: CursorOn<R>) -> Int {
   if cursor.is_done() { return 0 }
   match cursor.pass {
     :snapshot(listing) =>
@@ -50,41 +67,39 @@ pub spec fn TaskTable.steps_left(self, cursor: Cursor) -> Int {
   }
 }
 
-// The records list each of these tasks that's alive exactly once, and nothing else.
-pub spec fn is_snapshot(records: [Record], tasks: [Status]) -> Bool {
-  are_just(records, tasks.map(listing_of))
+// The records list each of these rows that's alive exactly once, and nothing else.
+pub spec fn is_snapshot<R: Row>(records: [R.Record], rows: [R]) -> Bool {
+  are_just(records, rows.map(row => row.listing()))
 }
 
-spec fn listing_of(task: Status) -> Record? {
+spec fn task_listing(task: Status) -> Record? {
   if task.state is :exited(_) { return none }
   Record { event: :listed, status: task, cpu_delta_ns: task.cpu_ns }
 }
 
-// The records tell of each task that differs between these two moments exactly once, and nothing
+// The records tell of each row that differs between these two moments exactly once, and nothing
 // else.
-pub spec fn is_poll(records: [Record], before: [Status], after: [Status]) -> Bool {
+pub spec fn is_poll<R: Row>(records: [R.Record], before: [R], after: [R]) -> Bool {
   are_just(records, differences(before, after))
 }
 
 // The births are told of oldest first, so a parent's comes before its child's.
-pub spec fn are_births_in_order(records: [Record]) -> Bool {
+pub spec fn are_births_in_order<P: Report>(records: [P]) -> Bool {
   every j, later in records {
     every i in 0..j {
-      if tells_of_birth(records[i]) and tells_of_birth(later) {
-        records[i].status.id < later.status.id
+      if records[i].tells_of_birth() and later.tells_of_birth() {
+        records[i].row_number() < later.row_number()
       }
     }
   }
 }
 
-spec fn tells_of_birth(record: Record) -> Bool { record.event is :born | :born_and_exited }
-
-spec fn differences(before: [Status], after: [Status]) -> [Record?] {
-  range_list(0, after.size).map(i => difference(before.get(i), after[i]))
+spec fn differences<R: Row>(before: [R], after: [R]) -> [R.Record?] {
+  range_list(0, after.size).map(i => after[i].difference(before.get(i)))
 }
 
 // `before` is none if the task hadn't been born yet.
-spec fn difference(before: Status?, after: Status) -> Record? {
+spec fn task_difference(before: Status?, after: Status) -> Record? {
   if before == after { return none }
   event: Event = match (before, after.state) {
     (none, :exited(_)) => :born_and_exited
@@ -96,21 +111,23 @@ spec fn difference(before: Status?, after: Status) -> Record? {
   Record { event, status: after, cpu_delta_ns: u64(max(0, after.cpu_ns - (before?.cpu_ns else 0))) }
 }
 
-// `wanted` has a record or none for each task, in the order of their ids. Each of those records is
-// given once, and no other is.
-spec fn are_just(records: [Record], wanted: [Record?]) -> Bool {
+// `wanted` has a record or none for each row, in the order of their numbers. Each of those records
+// is given once, and no other is.
+spec fn are_just<P: Report>(records: [P], wanted: [P?]) -> Bool {
   opaque
-  records.all_distinct(record => record.status.id)
+  records.all_distinct(record => record.row_number())
     and every record in records {
-      1 <= record.status.id <= wanted.size and wanted[record.status.id - 1] == record
+      1 <= record.row_number() <= wanted.size and wanted[record.row_number() - 1] == record
     }
     and every i, item in wanted {
-      if item is some(record) { record.status.id == i + 1 and records.has(record) }
+      if item is some(record) { record.row_number() == i + 1 and records.has(record) }
     }
 }
 
 // The processor time that these records tell a monitor to add to its total.
-pub spec fn reported_ns(records: [Record]) -> Int { records.sum(record => record.cpu_delta_ns) }
+pub spec fn reported_ns<P: Report>(records: [P]) -> Int {
+  records.sum(record => record.reported_ns())
+}
 
-// The processor time of all these tasks, whether or not they have exited.
-pub spec fn charged_ns(tasks: [Status]) -> Int { tasks.sum(task => task.cpu_ns) }
+// The processor time of all these rows, whether or not they have exited.
+pub spec fn charged_ns<R: Row>(rows: [R]) -> Int { rows.sum(row => row.charged_ns()) }

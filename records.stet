@@ -44,6 +44,58 @@ const state_at = 44
 const event_at = 45
 const group_at = 46
 
+pub Status is Row {
+  Record = Record
+
+  // A slot keeps its task's last status until another task moves in, so every vacant one looks
+  // exited.
+  fn blank(_slot: Size) -> Status {
+    Status { id: 0, parent: no_parent, state: :exited(0), cpu_ns: 0, memory_bytes: 0 }
+  }
+
+  fn rows_in(table: TaskTable) -> read Rows<Status> { table.task_rows }
+  fn take_view(edit table: TaskTable) -> Position { table.task_rows.history.take_view() }
+  fn is_alive(self) -> Bool { Status.is_alive(self) }
+
+  fn snapshot_record(self) -> Record? {
+    if not @is_alive() { return none }
+    Record { event: :listed, status: self, cpu_delta_ns: @cpu_ns }
+  }
+
+  fn poll_record(self, before: Status) -> Record? {
+    if before.is_alive() { change_record(before, self) } else { birth_record(self) }
+  }
+
+  spec fn number(self) -> Int { @id }
+  spec fn charged_ns(self) -> Int { @cpu_ns }
+  spec fn listing(self) -> Record? { task_listing(self) }
+  spec fn difference(self, before: Status?) -> Record? { task_difference(before, self) }
+}
+
+fn birth_record(status: Status) -> Record {
+  event: Event = if status.is_alive() { :born } else { :born_and_exited }
+  Record { event, status, cpu_delta_ns: status.cpu_ns }
+}
+
+// Returns none for a task that changed and then changed back.
+fn change_record(before: Status, after: Status) -> Record? {
+  if after == before { return none }
+  Record {
+    event: if after.is_alive() { :changed } else { :exited },
+    status: after,
+    cpu_delta_ns: after.cpu_ns.checked_sub(before.cpu_ns) else not_this_tables_cursor(),
+  }
+}
+
+pub Record is Report {
+  fn pack(self, edit out: [u8]) { Record.pack(self, edit out) }
+
+  spec fn row_number(self) -> Int { @status.id }
+  spec fn reported_ns(self) -> Int { @cpu_delta_ns }
+  spec fn tells_of_birth(self) -> Bool { @event is :born | :born_and_exited }
+  spec fn is_packed_in(self, bytes: [u8]) -> Bool { is_packed(self, bytes) }
+}
+
 // The bytes weren't written by `pack`.
 pub data BadRecord {}
 
@@ -99,9 +151,9 @@ pub fn Record.unpack(bytes: [u8]) -> Record fails BadRecord {
 }
 
 // The bytes are these records, end to end.
-pub spec fn are_packed(records: [Record], bytes: [u8]) -> Bool {
+pub spec fn are_packed<P: Report>(records: [P], bytes: [u8]) -> Bool {
   bytes.size == records.size * record_size and every i, record in records {
-    is_packed(record, bytes[i * record_size..(i + 1) * record_size])
+    record.is_packed_in(bytes[i * record_size..(i + 1) * record_size])
   }
 }
 

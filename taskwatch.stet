@@ -2,7 +2,7 @@
 
 pub module
 
-part cursors, history, ledger, promises, records
+part cursors, history, ledger, promises, records, rows
 part proofs/plans, proofs/polls, proofs/ring, proofs/snapshots, proofs/steps, proofs/sums
 
 // This is kernel code, so a release has to prove each index and sum.
@@ -49,34 +49,29 @@ Refusal is Shown {
 }
 
 pub type TaskTable {
-  slots: List<Version>,
-  history: History,
+  task_rows: Rows<Status>,
   // The items from `totals.alive` on are a stack of the slots that have no live task.
   vacant: List<u32>,
-  // The slots from here on have never had a task, so a snapshot needn't visit them.
-  slots_used: Size = 0,
   last_id: TaskId = 0,
   pub readonly totals: Totals = Totals {},
   pub readonly group_count: GroupCount,
 }
-  // The ledger is up to date.
-  claim @history.ledger.slots == @slots and @history.ledger.tasks.size == @last_id
-  claim @history.matches_ledger()
-  claim @slots_used <= @slots.size and every home in @history.ledger.homes { home < @slots_used }
+  claim @tasks().size == @last_id
 
   // The totals agree with the tasks.
-  claim @totals.cpu_ns == charged_ns(@history.ledger.tasks)
-  claim @totals.cpu_ns == @totals.exited_cpu_ns + @history.ledger.tasks.sum(live_cpu_ns)
-  claim @totals.alive == @slots.count(slot => slot.status.is_alive())
-  claim @totals.cpu_ns == @totals.exited_cpu_ns + @slots.sum(slot => live_cpu_ns(slot.status))
+  claim @totals.cpu_ns == charged_ns(@tasks())
+  claim @totals.cpu_ns == @totals.exited_cpu_ns + @tasks().sum(live_cpu_ns)
+  claim @totals.alive == @task_rows.slots.count(slot => slot.status.is_alive())
+  claim @totals.cpu_ns
+    == @totals.exited_cpu_ns + @task_rows.slots.sum(slot => live_cpu_ns(slot.status))
 
   // A parent is older than its child, so a walk up the tree always ends.
-  claim every task in @history.ledger.tasks { task.parent < task.id }
+  claim every task in @tasks() { task.parent < task.id }
 
   // A new task never takes a live task's slot.
-  claim @vacant.size == @slots.size
+  claim @vacant.size == @task_rows.slots.size
   claim every i in @totals.alive..@vacant.size {
-    @vacant[i] < @slots.size and not @slots[@vacant[i]].status.is_alive()
+    @vacant[i] < @task_rows.slots.size and not @task_rows.slots[@vacant[i]].status.is_alive()
   }
 
   claim every i in @totals.alive..@vacant.size {
@@ -96,7 +91,7 @@ pub type TaskTable {
     set_group,
     exit,
   ] {
-    identical(@slots, old @slots)
+    identical(@task_rows.slots, old @task_rows.slots)
       and @tasks() == (old self).tasks()
       and every task: Task { @status(task) == (old self).status(task) }
   }
@@ -114,31 +109,37 @@ pub type TaskTable {
     every cursor: Cursor {
       if (old self).owns(cursor) {
         @steps_left(cursor) - (old self).steps_left(cursor)
-          <= if cursor.pass is :snapshot(_) { @history.end - old @history.end } else { 0 }
+          <= if cursor.pass is :snapshot(_) {
+            @task_rows.history.end - old @task_rows.history.end
+          } else {
+            0
+          }
       }
     }
   }
 
   // A call that changes no task uses no history. A task uses only one entry for each view, as
   // `matches_ledger` says, and only a reader takes a view.
-  claim every pub method except [open, poll] { @history.newest_view == old @history.newest_view }
+  claim every pub method except [open, poll] {
+    @task_rows.history.newest_view == old @task_rows.history.newest_view
+  }
   claim every pub method {
-    @tasks() != (old self).tasks() or @history.end == old @history.end
+    @tasks() != (old self).tasks() or @task_rows.history.end == old @task_rows.history.end
   }
 
   // The table and its history keep their sizes, and no call uses more than one entry.
   claim every pub method {
-    @slots.size == old @slots.size
-      and @history.ring.size == old @history.ring.size
-      and old @history.end <= @history.end <= old @history.end + 1
+    @task_rows.slots.size == old @task_rows.slots.size
+      and @task_rows.history.ring.size == old @task_rows.history.ring.size
+      and old @task_rows.history.end <= @task_rows.history.end <= old @task_rows.history.end + 1
   }
 
-spec fn live_cpu_ns(status: Status) -> Int {
-  if status.is_alive() { status.cpu_ns } else { 0 }
+spec fn live_cpu_ns<R: Row>(status: R) -> Int {
+  if status.is_alive() { status.charged_ns() } else { 0 }
 }
 
 // The latest status of every task that ever lived, in the order of their ids.
-pub spec fn TaskTable.tasks(self) -> [Status] { @history.ledger.tasks }
+pub spec fn TaskTable.tasks(self) -> [Status] { @task_rows.all() }
 
 // This task has this status now, and every other is as it was in `before`.
 spec fn TaskTable.differs_by(self, before: TaskTable, task: Task, status: Status) -> Bool {
@@ -153,18 +154,23 @@ pub fn TaskTable.new(
   history_size: HistorySize,
   group_count: GroupCount = 1,
 ) -> TaskTable {
-  claim result.slots.size == max_tasks and result.history.ring.size == history_size
+  claim result.task_rows.slots.size == max_tasks
+    and result.task_rows.history.ring.size == history_size
   claim result.totals == Totals {} and result.tasks() == []
 
-  slots = List.filled(max_tasks, never_used)
-  history = History.new(history_size, slots)
-  TaskTable { slots, history, vacant: List.filled_by(max_tasks, slot => u32(slot)), group_count }
+  TaskTable {
+    task_rows: Rows.new(max_tasks, history_size),
+    vacant: List.filled_by(max_tasks, slot => u32(slot)),
+    group_count,
+  }
 }
 
 fn TaskTable.has_group(self, group: Int) -> Bool { 0 <= group < @group_count }
 
 pub fn TaskTable.is_alive(self, task: Task) -> Bool {
-  @slots.get(task.slot) is some(slot) and slot.status.id == task.id and slot.status.is_alive()
+  @task_rows.slots.get(task.slot) is some(slot)
+    and slot.status.id == task.id
+    and slot.status.is_alive()
 }
 
 // Returns a task's status as it is now, or none if it has exited.
@@ -172,7 +178,7 @@ pub fn TaskTable.status(self, task: Task) -> Status? {
   claim (result is not none) == @is_alive(task)
   claim if result is some(status) { status.is_alive() and @tasks().get(task.id - 1) == status }
 
-  if @is_alive(task) { @slots[task.slot].status } else { none }
+  if @is_alive(task) { @task_rows.slots[task.slot].status } else { none }
 }
 
 // Adds a runnable task that has used no processor time yet. Unless it's given a group, it takes its
@@ -189,9 +195,9 @@ pub fn TaskTable.spawn(
   claim terminates
   claim never allocates
   claim never panics except [out_of_ids, out_of_positions]
-  claim fails == (old @totals.alive == @slots.size or has_dead_parent or has_bad_group)
+  claim fails == (old @totals.alive == @task_rows.slots.size or has_dead_parent or has_bad_group)
   claim (fails :no_such_group)
-    == (has_bad_group and not has_dead_parent and old @totals.alive < @slots.size)
+    == (has_bad_group and not has_dead_parent and old @totals.alive < @task_rows.slots.size)
   claim if succeeds { @is_alive(result) } else { identical(self, old self) }
   claim if succeeds {
     id = result.id
@@ -232,8 +238,7 @@ pub fn TaskTable.spawn(
     group: u16(group else inherited),
   }
 
-  @history.overwrite(edit @slots, slot, status)
-  @slots_used = max(@slots_used, Int(slot) + 1)
+  @task_rows.add(slot, status)
   @last_id = id
   @totals.alive += 1
   Task { id, slot }
@@ -259,7 +264,7 @@ pub fn TaskTable.charge(edit self, task: Task, cpu_ns: u64) fails Refusal {
 
   status = @status(task) else fail :no_such_task
   @totals.cpu_ns = @totals.cpu_ns.checked_add(cpu_ns) else fail :cpu_overflow
-  @history.overwrite(edit @slots, task.slot, Status { ..status, cpu_ns: status.cpu_ns + cpu_ns })
+  @task_rows.set(task.slot, Status { ..status, cpu_ns: status.cpu_ns + cpu_ns })
 }
 
 pub fn TaskTable.set_state(edit self, task: Task, state: LiveState) fails Refusal {
@@ -273,7 +278,7 @@ pub fn TaskTable.set_state(edit self, task: Task, state: LiveState) fails Refusa
   }
 
   status = @status(task) else fail :no_such_task
-  @history.overwrite(edit @slots, task.slot, Status { ..status, state })
+  @task_rows.set(task.slot, Status { ..status, state })
 }
 
 pub fn TaskTable.set_memory(edit self, task: Task, memory_bytes: u64) fails Refusal {
@@ -287,7 +292,7 @@ pub fn TaskTable.set_memory(edit self, task: Task, memory_bytes: u64) fails Refu
   }
 
   status = @status(task) else fail :no_such_task
-  @history.overwrite(edit @slots, task.slot, Status { ..status, memory_bytes })
+  @task_rows.set(task.slot, Status { ..status, memory_bytes })
 }
 
 // Has an older task adopt this one, as init adopts an orphan.
@@ -307,7 +312,7 @@ pub fn TaskTable.set_parent(edit self, task: Task, parent: Task) fails Refusal {
 
   // Otherwise a task could become its own ancestor, and a monitor's walk up the tree wouldn't end.
   if parent.id >= task.id { fail :parent_not_older }
-  @history.overwrite(edit @slots, task.slot, Status { ..status, parent: parent.id })
+  @task_rows.set(task.slot, Status { ..status, parent: parent.id })
 }
 
 // Moves a task to another group. Its children stay where they are.
@@ -324,7 +329,7 @@ pub fn TaskTable.set_group(edit self, task: Task, group: Int) fails Refusal {
 
   status = @status(task) else fail :no_such_task
   if not @has_group(group) { fail :no_such_group }
-  @history.overwrite(edit @slots, task.slot, Status { ..status, group: u16(group) })
+  @task_rows.set(task.slot, Status { ..status, group: u16(group) })
 }
 
 // Ends a task, and frees its slot at once. Its children are left as they are.
@@ -339,7 +344,7 @@ pub fn TaskTable.exit(edit self, task: Task, code: i32 = 0) fails Refusal {
   }
 
   status = @status(task) else fail :no_such_task
-  @history.overwrite(edit @slots, task.slot, Status { ..status, state: :exited(code) })
+  @task_rows.set(task.slot, Status { ..status, state: :exited(code) })
   @totals.exited_cpu_ns += status.cpu_ns
   @totals.alive -= 1
   @vacant[@totals.alive] = task.slot

@@ -2,15 +2,15 @@
 
 part of taskwatch
 
-// The ring has the ledger's latest changes, and no task has had two entries since the newest view.
+// The ring has the ledger's latest changes, and no row has had two entries since the newest view.
 spec fn History.matches_ledger(self) -> Bool {
   @ledger.changes.size == @end
     and 0 <= @newest_view <= @end
     and ring_holds(@ring, @ledger.changes)
-    and has_no_task_twice(@ledger.changes, @newest_view)
+    and has_no_row_twice(@ledger.changes, @newest_view)
 }
 
-spec fn ring_holds(ring: [Entry], changes: [Change]) -> Bool {
+spec fn ring_holds<R: Row>(ring: [Entry<R>], changes: [Change<R>]) -> Bool {
   opaque
   ring.size > 0 and every at, change in changes {
     if at >= changes.size - ring.size {
@@ -22,7 +22,7 @@ spec fn ring_holds(ring: [Entry], changes: [Change]) -> Bool {
   }
 }
 
-spec fn is_next(changes: [Change], at: Int, next: Int) -> Bool {
+spec fn is_next<R: Row>(changes: [Change<R>], at: Int, next: Int) -> Bool {
   require 0 <= at < changes.size
 
   if next == not_saved {
@@ -32,10 +32,10 @@ spec fn is_next(changes: [Change], at: Int, next: Int) -> Bool {
   }
 }
 
-spec fn has_no_task_twice(changes: [Change], from: Int) -> Bool {
+spec fn has_no_row_twice<R: Row>(changes: [Change<R>], from: Int) -> Bool {
   opaque
   every j, change in changes {
-    every i in max(from, 0)..j { changes[i].status.id != change.status.id }
+    every i in max(from, 0)..j { changes[i].status.number() != change.status.number() }
   }
 }
 
@@ -56,7 +56,7 @@ proof fn near_positions_have_different_places(a: Int, b: Int, ring_size: Int) {
   claim place(a, ring_size) != place(b, ring_size)
 }
 
-proof fn ring_has_change(history: History, at: Int) {
+proof fn ring_has_change<R: Row>(history: History<R>, at: Int) {
   require history.matches_ledger(), 0 <= at < history.end, history.reaches(at)
 
   spec changes = history.ledger.changes

@@ -2,16 +2,16 @@
 
 part of taskwatch
 
-spec fn snapshot_plan(now: Ledger, slot_count: Int) -> [Record?] {
+spec fn snapshot_plan<R: Row>(now: Ledger<R>, slot_count: Int) -> [R.Record?] {
   opaque
 
   claim result.size == max(0, min(slot_count, now.slots.size))
-  claim every slot, item in result { item == listing_of(now.slots[slot].status) }
+  claim every slot, item in result { item == now.slots[slot].status.listing() }
 
-  now.slots[..max(0, min(slot_count, now.slots.size))].map(version => listing_of(version.status))
+  now.slots[..max(0, min(slot_count, now.slots.size))].map(version => version.status.listing())
 }
 
-spec fn is_listing_in_step(listing: Listing, view: Int, ledger: Ledger) -> Bool {
+spec fn is_listing_in_step<R: Row>(listing: Listing, view: Int, ledger: Ledger<R>) -> Bool {
   listing.slot_count <= ledger.slots.size
     and if listing.walk is some(at) {
       0 <= view <= at < ledger.changes.size and ledger.changes[at].slot == listing.slot
@@ -20,19 +20,24 @@ spec fn is_listing_in_step(listing: Listing, view: Int, ledger: Ledger) -> Bool 
     }
 }
 
-proof fn snapshot_plan_is_right(now: Ledger, slot_count: Int) {
+proof fn snapshot_plan_is_right<R: Row>(now: Ledger<R>, slot_count: Int) {
   spec records = records_from(snapshot_plan(now, slot_count), 0)
 
   require slot_count <= now.slots.size, every home in now.homes { home < slot_count }
 
-  claim is_snapshot(records, now.tasks) and reported_ns(records) == now.tasks.sum(live_cpu_ns)
+  claim is_snapshot(records, now.rows) and reported_ns(records) == now.rows.sum(live_cpu_ns)
 
-  plan_gives_wanted(snapshot_plan(now, slot_count), now.tasks.map(listing_of), now.homes, 0)
-  snapshot_adds_up(records, now.tasks)
+  plan_gives_wanted(
+    snapshot_plan(now, slot_count),
+    now.rows.map(row => row.listing()),
+    now.homes,
+    0,
+  )
+  snapshot_adds_up(records, now.rows)
 }
 
 // The version that a listing is at.
-spec fn visited(listing: Listing, ledger: Ledger) -> Version {
+spec fn visited<R: Row>(listing: Listing, ledger: Ledger<R>) -> Version<R> {
   require listing.slot < ledger.slots.size
   require if listing.walk is some(at) { 0 <= at < ledger.changes.size }
 
@@ -40,12 +45,12 @@ spec fn visited(listing: Listing, ledger: Ledger) -> Version {
 }
 
 // A step follows one link back, or else gives the slot's item of the plan and moves on by one.
-spec fn is_list_step(
+spec fn is_list_step<R: Row>(
   was: Listing,
   listing: Listing,
-  record: Record?,
-  now: Ledger,
-  ledger: Ledger,
+  record: R.Record?,
+  now: Ledger<R>,
+  ledger: Ledger<R>,
 ) -> Bool {
   require was.slot < was.slot_count,
     begins_with(ledger, now),
@@ -57,12 +62,12 @@ spec fn is_list_step(
     } else {
       listing.slot == was.slot + 1
         and visited(was, ledger).previous < now.changes.size
-        and record == listing_of(now.slots[was.slot].status)
+        and record == now.slots[was.slot].status.listing()
     }
 }
 
 // Going back through a slot's versions, the first that was in place before the view is the view's.
-proof fn walk_back_finds_view(listing: Listing, now: Ledger, ledger: Ledger) {
+proof fn walk_back_finds_view<R: Row>(listing: Listing, now: Ledger<R>, ledger: Ledger<R>) {
   require begins_with(ledger, now), is_listing_in_step(listing, now.changes.size, ledger)
   require listing.slot < listing.slot_count
 
@@ -72,6 +77,6 @@ proof fn walk_back_finds_view(listing: Listing, now: Ledger, ledger: Ledger) {
     version.previous < (listing.walk else ledger.changes.size)
       and ledger.changes[version.previous].slot == listing.slot
   } else {
-    listing_of(version.status) == listing_of(now.slots[listing.slot].status)
+    version.status.listing() == now.slots[listing.slot].status.listing()
   }
 }

@@ -3,14 +3,14 @@
 part of taskwatch
 
 // A snapshot follows a link to each entry that was saved for one of its slots after it was opened.
-spec fn is_link_back(listing: Listing, ledger: Ledger, at: Int) -> Bool {
+spec fn is_link_back<R: Row>(listing: Listing, ledger: Ledger<R>, at: Int) -> Bool {
   change = ledger.changes.get(at) else return false
   change.slot < listing.slot_count
     and (change.slot > listing.slot
       or (change.slot == listing.slot and at < (listing.walk else ledger.changes.size)))
 }
 
-spec fn links_back(listing: Listing, view: Int, ledger: Ledger) -> Int {
+spec fn links_back<R: Row>(listing: Listing, view: Int, ledger: Ledger<R>) -> Int {
   opaque
 
   claim 0 <= result <= max(0, ledger.changes.size - view)
@@ -19,14 +19,14 @@ spec fn links_back(listing: Listing, view: Int, ledger: Ledger) -> Int {
   range_list(view, ledger.changes.size).sum(at => one_if(is_link_back(listing, ledger, at)))
 }
 
-// A poll follows a link to each entry but its task's first.
-spec fn is_link_forward(changes: Changes, now: Ledger, at: Int) -> Bool {
+// A poll follows a link to each entry but its row's first.
+spec fn is_link_forward<R: Row>(changes: Changes<R>, now: Ledger<R>, at: Int) -> Bool {
   if not 0 <= changes.since <= at < now.changes.size { return false }
-  first = first_change(now.changes, changes.since, now.changes[at].status.id)
+  first = first_change(now.changes, changes.since, now.changes[at].status.number())
   first < at and (first > changes.at or (first == changes.at and at > (changes.walk else first)))
 }
 
-spec fn links_forward(changes: Changes, now: Ledger) -> Int {
+spec fn links_forward<R: Row>(changes: Changes<R>, now: Ledger<R>) -> Int {
   opaque
 
   claim 0 <= result <= max(0, now.changes.size - changes.since)
@@ -39,12 +39,12 @@ spec fn one_if(is_true: Bool) -> Int {
   if is_true { 1 } else { 0 }
 }
 
-proof fn list_step_is_one_step(
+proof fn list_step_is_one_step<R: Row>(
   was: Listing,
   listing: Listing,
-  record: Record?,
-  now: Ledger,
-  ledger: Ledger,
+  record: R.Record?,
+  now: Ledger<R>,
+  ledger: Ledger<R>,
 ) {
   spec view = now.changes.size
   about is_list_step(was, listing, record, now, ledger)
@@ -72,7 +72,12 @@ proof fn list_step_is_one_step(
   }
 }
 
-proof fn poll_step_is_one_step(was: Changes, changes: Changes, record: Record?, now: Ledger) {
+proof fn poll_step_is_one_step<R: Row>(
+  was: Changes<R>,
+  changes: Changes<R>,
+  record: R.Record?,
+  now: Ledger<R>,
+) {
   about is_poll_step(was, changes, record, now)
 
   require is_poll_in_step(was, now), was.at < now.changes.size
@@ -91,11 +96,11 @@ proof fn poll_step_is_one_step(was: Changes, changes: Changes, record: Record?, 
   }
 }
 
-proof fn new_entries_add_a_link_each(
+proof fn new_entries_add_a_link_each<R: Row>(
   listing: Listing,
   view: Int,
-  earlier: Ledger,
-  ledger: Ledger,
+  earlier: Ledger<R>,
+  ledger: Ledger<R>,
   newest_view: Int,
 ) {
   about links_back(listing, view, ledger), continues(ledger, earlier, newest_view)
