@@ -2,7 +2,7 @@
 
 pub module
 
-part cursors, history, ledger, promises, records, rows
+part cursors, group_records, history, ledger, promises, records, rows
 part proofs/plans, proofs/polls, proofs/ring, proofs/snapshots, proofs/steps, proofs/sums
 
 // This is kernel code, so a release has to prove each index and sum.

@@ -1,0 +1,100 @@
+// What a monitor is told about a group, and how that's packed into bytes.
+
+part of taskwatch
+
+// What a group has now, and what it has used since the table was made.
+pub data Figures {
+  group: GroupId,
+  alive: u64 = 0,
+  // How many tasks exited while they were in the group.
+  exits: u64 = 0,
+  // Its live tasks' memory, or 2^64 - 1 while that's larger.
+  memory_bytes: u64 = 0,
+  // All that was charged to tasks while they were in the group, wherever they are now.
+  cpu_ns: u64 = 0,
+}
+
+// `cpu_delta_ns` is the part of the group's processor time that its cursor hadn't reported yet.
+pub data GroupRecord { figures: Figures, cpu_delta_ns: u64 }
+
+// Where each number starts in a packed group record, which is `record_size` bytes too.
+const figures_group_at = 0
+const figures_alive_at = 8
+const figures_exits_at = 16
+const figures_memory_at = 24
+const figures_cpu_at = 32
+const figures_cpu_delta_at = 40
+
+// The bytes weren't written by `GroupRecord.pack`.
+pub data BadGroupRecord {}
+
+BadGroupRecord is Shown {
+  fn text(self) -> Text { "the bytes aren't a packed group record" }
+}
+
+// Writes every byte of `out`, so nothing that was in the buffer before can leak to a monitor.
+pub fn GroupRecord.pack(self, edit out: [u8]) {
+  require out.size == record_size
+  claim is_packed_group(self, out)
+
+  out.store_le64(figures_group_at, @figures.group)
+  out.store_le64(figures_alive_at, @figures.alive)
+  out.store_le64(figures_exits_at, @figures.exits)
+  out.store_le64(figures_memory_at, @figures.memory_bytes)
+  out.store_le64(figures_cpu_at, @figures.cpu_ns)
+  out.store_le64(figures_cpu_delta_at, @cpu_delta_ns)
+}
+
+// Reads one record, which has to be all of `bytes`.
+pub fn GroupRecord.unpack(bytes: [u8]) -> GroupRecord fails BadGroupRecord {
+  claim never panics
+  claim every record: GroupRecord {
+    if is_packed_group(record, bytes) { succeeds and result == record }
+  }
+
+  // It refuses any bytes that `pack` couldn't have written.
+  claim if succeeds { is_packed_group(result, bytes) }
+
+  if bytes.size != record_size { fail BadGroupRecord {} }
+  GroupRecord {
+    figures: Figures {
+      group: u16.of(bytes.load_le64(figures_group_at)) else fail BadGroupRecord {},
+      alive: bytes.load_le64(figures_alive_at),
+      exits: bytes.load_le64(figures_exits_at),
+      memory_bytes: bytes.load_le64(figures_memory_at),
+      cpu_ns: bytes.load_le64(figures_cpu_at),
+    },
+    cpu_delta_ns: bytes.load_le64(figures_cpu_delta_at),
+  }
+}
+
+// This is the README's layout.
+spec fn is_packed_group(record: GroupRecord, bytes: [u8]) -> Bool {
+  opaque
+  figures = record.figures
+  bytes.size == 48
+    and little_endian(bytes[0..8]) == figures.group
+    and little_endian(bytes[8..16]) == figures.alive
+    and little_endian(bytes[16..24]) == figures.exits
+    and little_endian(bytes[24..32]) == figures.memory_bytes
+    and little_endian(bytes[32..40]) == figures.cpu_ns
+    and little_endian(bytes[40..48]) == record.cpu_delta_ns
+}
+
+// Reads group records that lie end to end. It fails if the last one is cut off.
+pub fn unpack_all_groups(bytes: [u8]) -> List<GroupRecord> fails BadGroupRecord {
+  claim every records: List<GroupRecord> {
+    if are_packed(records, bytes) { succeeds and result == records }
+  }
+
+  bytes.chunks(record_size).map(chunk => GroupRecord.unpack(chunk))
+}
+
+pub GroupRecord is Report {
+  fn pack(self, edit out: [u8]) { GroupRecord.pack(self, edit out) }
+
+  spec fn row_number(self) -> Int { @figures.group + 1 }
+  spec fn reported_ns(self) -> Int { @cpu_delta_ns }
+  spec fn tells_of_birth(self) -> Bool { false }
+  spec fn is_packed_in(self, bytes: [u8]) -> Bool { is_packed_group(self, bytes) }
+}

@@ -1,0 +1,41 @@
+import codec
+import taskwatch { BadGroupRecord, Figures, GroupRecord, record_size, unpack_all_groups }
+
+const sample = GroupRecord {
+  figures: Figures { group: 0xff01, alive: 2, exits: 3, memory_bytes: 1 << 56, cpu_ns: 5 },
+  cpu_delta_ns: 4,
+}
+
+fn packed(record: GroupRecord) -> List<u8> {
+  var bytes = List.filled(record_size, u8(0xaa))
+  record.pack(edit bytes)
+  bytes
+}
+
+test "a group's record is six little-endian numbers" {
+  expect packed(sample).chunks(8).map(word => codec.hex(word)) == [
+    "01ff000000000000",
+    "0200000000000000",
+    "0300000000000000",
+    "0000000000000001",
+    "0500000000000000",
+    "0400000000000000",
+  ]
+}
+
+test "group records that lie end to end read back in order" (records: List<GroupRecord>) {
+  expect unpack_all_groups(records.flat_map(record => packed(record))) == records
+}
+
+test "a group record that's cut off is refused, and two aren't taken for one" {
+  bytes = packed(sample) + packed(sample)
+  expect unpack_all_groups(bytes[..record_size + each(1..record_size)]) fails BadGroupRecord {}
+  expect GroupRecord.unpack(bytes) fails BadGroupRecord {}
+}
+
+test "a group's number that no table could have is refused" {
+  var bytes = packed(sample)
+  bytes[each(2..8)] = 1
+  expect GroupRecord.unpack(bytes) fails BadGroupRecord {}
+  expect unpack_all_groups(packed(sample) + bytes + packed(sample)) fails BadGroupRecord {}
+}
