@@ -40,14 +40,13 @@ History<R: Row> is Equal {
 }
 
 fn History.new(size: HistorySize, slots: [Version<R>]) -> History<R> {
-  proved require every slot, version in slots { is_blank(version, slot) }
+  require slots.size > 0
+  proved require are_fresh(slots)
 
+  // An entry is never read until it has been saved, so any version will do to fill the ring.
   History {
-    ring: List.filled(size, Entry {
-      version: Version { status: R.blank(0), previous: not_saved },
-      slot: 0,
-    }),
-    ledger: proof_only(Ledger { slots }),
+    ring: List.filled(size, Entry { version: slots[0], slot: 0 }),
+    ledger: proof_only(Ledger.new(slots)),
   }
 }
 

@@ -20,8 +20,25 @@ spec type Ledger<R: Row> {
   claim changes_lead_to_slots(@changes, @slots)
   claim changes_lead_to_rows(@changes, @rows, @homes, @latest)
 
-spec fn is_blank<R: Row>(version: Version<R>, slot: Size) -> Bool {
-  version.status == R.blank(slot) and version.previous == not_saved
+// No slot has been saved. They're all vacant, or else each has a live row, in order.
+spec fn are_fresh<R: Row>(slots: [Version<R>]) -> Bool {
+  every slot, version in slots {
+    version.previous == not_saved
+      and version.status.is_alive() == slots[0].status.is_alive()
+      and (not version.status.is_alive() or version.status.number() == slot + 1)
+  }
+}
+
+spec fn Ledger.new(slots: [Version<R>]) -> Ledger<R> {
+  require slots.size > 0 and are_fresh(slots)
+
+  if not slots[0].status.is_alive() { return Ledger { slots } }
+  Ledger {
+    rows: slots.map(version => version.status),
+    homes: range_list(0, slots.size),
+    latest: slots.map(_ => not_saved),
+    slots,
+  }
 }
 
 spec fn slots_hold_live_rows<R: Row>(slots: [Version<R>], rows: [R], homes: [Int]) -> Bool {

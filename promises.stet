@@ -77,6 +77,11 @@ spec fn task_listing(task: Status) -> Record? {
   Record { event: :listed, status: task, cpu_delta_ns: task.cpu_ns }
 }
 
+spec fn group_listing(figures: Figures) -> GroupRecord? {
+  if figures.alive + figures.exits + figures.memory_bytes + figures.cpu_ns == 0 { return none }
+  GroupRecord { figures, cpu_delta_ns: figures.cpu_ns }
+}
+
 // The records tell of each row that differs between these two moments exactly once, and nothing
 // else.
 pub spec fn is_poll<R: Row>(records: [R.Record], before: [R], after: [R]) -> Bool {
@@ -109,6 +114,11 @@ spec fn task_difference(before: Status?, after: Status) -> Record? {
   }
 
   Record { event, status: after, cpu_delta_ns: u64(max(0, after.cpu_ns - (before?.cpu_ns else 0))) }
+}
+
+spec fn group_difference(before: Figures?, after: Figures) -> GroupRecord? {
+  if before == after { return none }
+  GroupRecord { figures: after, cpu_delta_ns: u64(max(0, after.cpu_ns - (before?.cpu_ns else 0))) }
 }
 
 // `wanted` has a record or none for each row, in the order of their numbers. Each of those records

@@ -47,12 +47,6 @@ const group_at = 46
 pub Status is Row {
   Record = Record
 
-  // A slot keeps its task's last status until another task moves in, so every vacant one looks
-  // exited.
-  fn blank(_slot: Size) -> Status {
-    Status { id: 0, parent: no_parent, state: :exited(0), cpu_ns: 0, memory_bytes: 0 }
-  }
-
   fn rows_in(table: TaskTable) -> read Rows<Status> { table.task_rows }
   fn take_view(edit table: TaskTable) -> Position { table.task_rows.history.take_view() }
   fn is_alive(self) -> Bool { Status.is_alive(self) }

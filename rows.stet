@@ -6,9 +6,6 @@ part of taskwatch
 trait Row: Plain + Equal {
   type Record: Report
 
-  // What a slot holds until it's first written.
-  blank(slot: Size) -> Self
-
   // Each kind of row has its own history, so its readers never use up another's.
   rows_in(table: TaskTable) -> read Rows<Self>
   take_view(edit table: TaskTable) -> Position
@@ -51,10 +48,14 @@ type Rows<R: Row> {
   claim @history.ledger.slots == @slots and @history.matches_ledger()
   claim @slots_used <= @slots.size and every home in @history.ledger.homes { home < @slots_used }
 
-fn Rows.new(size: Size, history_size: HistorySize) -> Rows<R> {
-  slots = List.filled_by(size, slot => Version { status: R.blank(slot), previous: not_saved })
+// `first_row` says what each slot holds at the start. Either they're all alive, or none is.
+fn Rows.new(size: Size, history_size: HistorySize, first_row: pure fn(Size) -> R) -> Rows<R> {
+  require size > 0
+
+  slots = List.filled_by(size, slot => Version { status: first_row(slot), previous: not_saved })
   history = History.new(history_size, slots)
-  Rows { slots, history, slots_used: 0 }
+  slots_used = if slots[0].status.is_alive() { size } else { 0 }
+  Rows { slots, history, slots_used }
 }
 
 // The latest status of every row that ever lived, in the order of their numbers.

@@ -2,7 +2,7 @@
 
 pub module
 
-part cursors, group_records, history, ledger, promises, records, rows
+part cursors, group_records, groups, history, ledger, promises, records, rows
 part proofs/plans, proofs/polls, proofs/ring, proofs/snapshots, proofs/steps, proofs/sums
 
 // This is kernel code, so a release has to prove each index and sum.
@@ -10,9 +10,6 @@ must only panic explicitly
 
 // A slot's number has to fit in a u32.
 pub type MaxTasks = Int where 1 <= it < 1 << 32
-
-// A group's number has to fit in a record's last two bytes.
-pub type GroupCount = Int where 1 <= it <= 1 << 16
 
 // Only `exit` can end a task.
 pub type LiveState = State where it is not :exited(_)
@@ -50,11 +47,11 @@ Refusal is Shown {
 
 pub type TaskTable {
   task_rows: Rows<Status>,
+  groups: Groups,
   // The items from `totals.alive` on are a stack of the slots that have no live task.
   vacant: List<u32>,
   last_id: TaskId = 0,
   pub readonly totals: Totals = Totals {},
-  pub readonly group_count: GroupCount,
 }
   claim @tasks().size == @last_id
 
@@ -141,6 +138,9 @@ spec fn live_cpu_ns<R: Row>(status: R) -> Int {
 // The latest status of every task that ever lived, in the order of their ids.
 pub spec fn TaskTable.tasks(self) -> [Status] { @task_rows.all() }
 
+// Each group's figures, in the order of their numbers.
+pub spec fn TaskTable.all_figures(self) -> [Figures] { @groups.rows.all() }
+
 // This task has this status now, and every other is as it was in `before`.
 spec fn TaskTable.differs_by(self, before: TaskTable, task: Task, status: Status) -> Bool {
   @tasks() == put(before.tasks(), task.id, status)
@@ -148,24 +148,37 @@ spec fn TaskTable.differs_by(self, before: TaskTable, task: Task, status: Status
     and every other: Task { other == task or @status(other) == before.status(other) }
 }
 
-// Allocates all the memory that the table will ever use.
+// A slot keeps its task's last status until another task moves in, so every vacant one looks
+// exited.
+const never_used = Status {
+  id: 0,
+  parent: no_parent,
+  state: :exited(0),
+  cpu_ns: 0,
+  memory_bytes: 0,
+}
+
+// Allocates all the memory that the table will ever use. Unless it's given a size, the groups'
+// history is the smallest power of two that's at least twice `group_count`.
 pub fn TaskTable.new(
   max_tasks: MaxTasks,
   history_size: HistorySize,
   group_count: GroupCount = 1,
+  group_history_size: HistorySize? = none,
 ) -> TaskTable {
   claim result.task_rows.slots.size == max_tasks
     and result.task_rows.history.ring.size == history_size
   claim result.totals == Totals {} and result.tasks() == []
 
   TaskTable {
-    task_rows: Rows.new(max_tasks, history_size),
+    task_rows: Rows.new(max_tasks, history_size, _ => never_used),
+    groups: Groups.new(
+      group_count,
+      group_history_size else default_group_history_size(group_count),
+    ),
     vacant: List.filled_by(max_tasks, slot => u32(slot)),
-    group_count,
   }
 }
-
-fn TaskTable.has_group(self, group: Int) -> Bool { 0 <= group < @group_count }
 
 pub fn TaskTable.is_alive(self, task: Task) -> Bool {
   @task_rows.slots.get(task.slot) is some(slot)
@@ -181,6 +194,13 @@ pub fn TaskTable.status(self, task: Task) -> Status? {
   if @is_alive(task) { @task_rows.slots[task.slot].status } else { none }
 }
 
+// Returns a group's figures as they are now, or none if the table has no such group.
+pub fn TaskTable.figures(self, group: Int) -> Figures? {
+  claim result == @all_figures().get(group)
+
+  @groups.rows.slots.get(group)?.status
+}
+
 // Adds a runnable task that has used no processor time yet. Unless it's given a group, it takes its
 // parent's, or 0 if it has no parent.
 pub fn TaskTable.spawn(
@@ -190,7 +210,7 @@ pub fn TaskTable.spawn(
   group: Int? = none,
 ) -> Task fails Refusal {
   spec has_dead_parent = parent is some(task) and not (old self).is_alive(task)
-  spec has_bad_group = group is some(number) and not 0 <= number < old @group_count
+  spec has_bad_group = group is some(number) and not 0 <= number < (old self).all_figures().size
 
   claim terminates
   claim never allocates
@@ -226,7 +246,7 @@ pub fn TaskTable.spawn(
   }
 
   slot = @vacant.get(@totals.alive) else fail :table_full
-  if group is some(number) and not @has_group(number) { fail :no_such_group }
+  if group is some(number) and not @groups.has(number) { fail :no_such_group }
   id = @last_id.checked_add(1) else out_of_ids()
   parent_id = parent?.id else no_parent
   status = Status {
@@ -239,6 +259,7 @@ pub fn TaskTable.spawn(
   }
 
   @task_rows.add(slot, status)
+  @groups.join(status.group, memory_bytes)
   @last_id = id
   @totals.alive += 1
   Task { id, slot }
@@ -265,6 +286,7 @@ pub fn TaskTable.charge(edit self, task: Task, cpu_ns: u64) fails Refusal {
   status = @status(task) else fail :no_such_task
   @totals.cpu_ns = @totals.cpu_ns.checked_add(cpu_ns) else fail :cpu_overflow
   @task_rows.set(task.slot, Status { ..status, cpu_ns: status.cpu_ns + cpu_ns })
+  @groups.charge(status.group, cpu_ns)
 }
 
 pub fn TaskTable.set_state(edit self, task: Task, state: LiveState) fails Refusal {
@@ -293,6 +315,7 @@ pub fn TaskTable.set_memory(edit self, task: Task, memory_bytes: u64) fails Refu
 
   status = @status(task) else fail :no_such_task
   @task_rows.set(task.slot, Status { ..status, memory_bytes })
+  @groups.resize_task(status.group, status.memory_bytes, memory_bytes)
 }
 
 // Has an older task adopt this one, as init adopts an orphan.
@@ -315,12 +338,13 @@ pub fn TaskTable.set_parent(edit self, task: Task, parent: Task) fails Refusal {
   @task_rows.set(task.slot, Status { ..status, parent: parent.id })
 }
 
-// Moves a task to another group. Its children stay where they are.
+// Moves a task to another group. Its children stay where they are, and so does the time that it
+// has been charged so far.
 pub fn TaskTable.set_group(edit self, task: Task, group: Int) fails Refusal {
   claim terminates
   claim never allocates
   claim never panics except [out_of_positions]
-  claim succeeds == ((old self).is_alive(task) and 0 <= group < @group_count)
+  claim succeeds == ((old self).is_alive(task) and 0 <= group < @all_figures().size)
   claim (fails :no_such_task) == not (old self).is_alive(task)
   claim if fails { identical(self, old self) }
   claim if succeeds and (old self).status(task) is some(was) {
@@ -328,8 +352,13 @@ pub fn TaskTable.set_group(edit self, task: Task, group: Int) fails Refusal {
   }
 
   status = @status(task) else fail :no_such_task
-  if not @has_group(group) { fail :no_such_group }
+  if not @groups.has(group) { fail :no_such_group }
+
+  // Leaving and joining one group would use an entry of history for no change.
+  if group == Int(status.group) { return }
   @task_rows.set(task.slot, Status { ..status, group: u16(group) })
+  @groups.leave(status.group, status.memory_bytes, has_exited: false)
+  @groups.join(u16(group), status.memory_bytes)
 }
 
 // Ends a task, and frees its slot at once. Its children are left as they are.
@@ -345,6 +374,7 @@ pub fn TaskTable.exit(edit self, task: Task, code: i32 = 0) fails Refusal {
 
   status = @status(task) else fail :no_such_task
   @task_rows.set(task.slot, Status { ..status, state: :exited(code) })
+  @groups.leave(status.group, status.memory_bytes, has_exited: true)
   @totals.exited_cpu_ns += status.cpu_ns
   @totals.alive -= 1
   @vacant[@totals.alive] = task.slot

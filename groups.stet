@@ -1,0 +1,88 @@
+// The groups' figures, which each of the kernel's calls brings up to date as it changes a task.
+
+part of taskwatch
+
+// A group's number has to fit in a task record's last two bytes.
+pub type GroupCount = Int where 1 <= it <= 1 << 16
+
+// Each call below writes its group's row just once, so it uses history only if a figure ends up
+// different.
+type Groups {
+  rows: Rows<Figures>,
+  // The true sum of each group's memory. It's kept out of the rows, since a change to it that the
+  // figure doesn't show is no change to a monitor.
+  memory_sums: List<i128>,
+}
+
+// A poll may have an entry for each group to visit, and each may get one more while it's read. So
+// with this much history, a monitor that has the groups to itself never has to start over.
+fn default_group_history_size(count: GroupCount) -> HistorySize {
+  claim 2 * count <= result < 4 * count
+
+  1 << (2 * count - 1).bit_width()
+}
+
+fn Groups.new(count: GroupCount, history_size: HistorySize) -> Groups {
+  rows = Rows.new(count, history_size, group => Figures { group: u16(group) })
+  Groups { rows, memory_sums: List.filled(count, i128(0)) }
+}
+
+fn Groups.has(self, group: Int) -> Bool { 0 <= group < @rows.slots.size }
+
+fn Groups.charge(edit self, group: GroupId, cpu_ns: u64) {
+  figures = @rows.slots[group].status
+  @rows.set(group, Figures { ..figures, cpu_ns: figures.cpu_ns + cpu_ns })
+}
+
+// Counts a task that was born in the group, or has moved in.
+fn Groups.join(edit self, group: GroupId, task_bytes: u64) {
+  figures = @rows.slots[group].status
+  memory_bytes = adjust_memory(edit @memory_sums[group], 0, task_bytes)
+  @rows.set(group, Figures { ..figures, alive: figures.alive + 1, memory_bytes })
+}
+
+// Stops counting a task that has exited or moved out. The time that it was charged stays.
+fn Groups.leave(edit self, group: GroupId, task_bytes: u64, has_exited: Bool) {
+  figures = @rows.slots[group].status
+  memory_bytes = adjust_memory(edit @memory_sums[group], task_bytes, 0)
+  exits = if has_exited { figures.exits + 1 } else { figures.exits }
+  @rows.set(group, Figures { ..figures, alive: figures.alive - 1, exits, memory_bytes })
+}
+
+fn Groups.resize_task(edit self, group: GroupId, old_bytes: u64, new_bytes: u64) {
+  figures = @rows.slots[group].status
+  memory_bytes = adjust_memory(edit @memory_sums[group], old_bytes, new_bytes)
+  @rows.set(group, Figures { ..figures, memory_bytes })
+}
+
+// Returns the figure that shows the new sum.
+fn adjust_memory(edit sum: i128, removed: u64, added: u64) -> u64 {
+  sum += i128(added) - i128(removed)
+  u64(min(sum, i128(u64.max_value())))
+}
+
+pub Figures is Row {
+  Record = GroupRecord
+
+  fn rows_in(table: TaskTable) -> read Rows<Figures> { table.groups.rows }
+  fn take_view(edit table: TaskTable) -> Position { table.groups.rows.history.take_view() }
+
+  // A group is there from the start, and never ends.
+  fn is_alive(self) -> Bool { true }
+
+  fn snapshot_record(self) -> GroupRecord? {
+    if self == (Figures { group: @group }) { return none }
+    GroupRecord { figures: self, cpu_delta_ns: @cpu_ns }
+  }
+
+  fn poll_record(self, before: Figures) -> GroupRecord? {
+    if self == before { return none }
+    cpu_delta_ns = @cpu_ns.checked_sub(before.cpu_ns) else not_this_tables_cursor()
+    GroupRecord { figures: self, cpu_delta_ns }
+  }
+
+  spec fn number(self) -> Int { @group + 1 }
+  spec fn charged_ns(self) -> Int { @cpu_ns }
+  spec fn listing(self) -> GroupRecord? { group_listing(self) }
+  spec fn difference(self, before: Figures?) -> GroupRecord? { group_difference(before, self) }
+}
