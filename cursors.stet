@@ -22,10 +22,11 @@ ReadError is Shown {
   }
 }
 
+pub type Cursor = CursorOn<Status>
+pub type GroupCursor = CursorOn<Figures>
+
 // A reader's place. The table keeps nothing for it, so it needn't be closed, and a copy reads the
 // same records again. Use it only with the table that it came from.
-pub type Cursor = CursorOn<Status>
-
 pub type CursorOn<R: Row> {
   // The table's totals at the moment that the cursor presents.
   pub readonly totals: Totals,
@@ -65,7 +66,7 @@ fn CursorOn.oldest_needed(self) -> Position {
   }
 }
 
-// Starts a snapshot of the table as it stands now. Nothing is copied.
+// Starts a snapshot of the tasks as they stand now. Nothing is copied.
 pub fn TaskTable.open(edit self) -> Cursor {
   claim terminates
   claim never allocates
@@ -77,6 +78,21 @@ pub fn TaskTable.open(edit self) -> Cursor {
   claim @totals.exited_cpu_ns + reported_ns(result.owed()) == @totals.cpu_ns
 
   @task_rows.open(@totals)
+}
+
+// Starts a snapshot of the groups as they stand now. It lists each one whose figures aren't all
+// zero, in order of number.
+pub fn TaskTable.open_groups(edit self) -> GroupCursor {
+  claim terminates
+  claim never allocates
+  claim never panics
+  claim result.totals == @totals and @lag(result) == 0
+  claim @owns(result) and result.rows() == @all_figures()
+  claim is_snapshot(result.owed(), @all_figures()) and are_by_number(result.owed())
+  claim @steps_left(result) <= @all_figures().size
+  claim reported_ns(result.owed()) == @totals.cpu_ns
+
+  @groups.rows.open(@totals)
 }
 
 fn Rows.open(edit self, totals: Totals) -> CursorOn<R> {

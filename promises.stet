@@ -88,6 +88,12 @@ pub spec fn is_poll<R: Row>(records: [R.Record], before: [R], after: [R]) -> Boo
   are_just(records, differences(before, after))
 }
 
+pub spec fn are_by_number(records: [GroupRecord]) -> Bool {
+  every j, later in records {
+    every i in 0..j { records[i].figures.group < later.figures.group }
+  }
+}
+
 // The births are told of oldest first, so a parent's comes before its child's.
 pub spec fn are_births_in_order<P: Report>(records: [P]) -> Bool {
   every j, later in records {

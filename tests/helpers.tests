@@ -1,4 +1,6 @@
-import taskwatch { Cursor, Record, TaskTable, record_size, unpack_all }
+import taskwatch {
+  Cursor, GroupCursor, GroupRecord, Record, TaskTable, record_size, unpack_all, unpack_all_groups,
+}
 
 // Makes one read, with room for this many records.
 pub fn read_some(
@@ -31,3 +33,14 @@ pub fn poll_all(edit table: TaskTable, edit cursor: Cursor) -> List<Record> {
 }
 
 pub fn ids(records: [Record]) -> List<u64> { records.map(record => record.status.id) }
+
+pub fn read_some_groups(
+  table: TaskTable,
+  edit cursor: GroupCursor,
+  room: Size,
+  max_steps: Int = 1024,
+) -> List<GroupRecord> {
+  var buffer = List.filled(room * record_size, u8(0))
+  size = table.read(edit cursor, edit buffer, max_steps)
+  unpack_all_groups(buffer[..size])
+}
