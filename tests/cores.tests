@@ -1,9 +1,24 @@
 // A kernel and its monitors on several cores, which share the table under a lock.
 import cores
-import taskwatch { BadRecord, Cursor, ReadError, Record, Refusal, Task, TaskTable }
-import ./helpers { read_some }
+import taskwatch {
+  BadGroupRecord, BadRecord, Cursor, GroupCursor, GroupRecord, ReadError, Record, Refusal, Task,
+  TaskTable,
+}
+import ./helpers { read_some, read_some_groups }
 
-locked port Kernel = SharedTable { spawn, charge, exit, open, poll, read, cpu_ns }
+locked port Kernel = SharedTable {
+  spawn,
+  charge,
+  set_group,
+  exit,
+  open,
+  poll,
+  read,
+  open_groups,
+  poll_groups,
+  read_groups,
+  cpu_ns,
+}
 
 type SharedTable { table: TaskTable }
 
@@ -15,6 +30,21 @@ fn SharedTable.poll(edit self, edit cursor: Cursor) fails ReadError { @table.pol
 
 fn SharedTable.read(self, edit cursor: Cursor) -> List<Record> fails ReadError | BadRecord {
   read_some(@table, edit cursor, 1)
+}
+
+fn SharedTable.set_group(edit self, task: Task, group: Int) fails Refusal {
+  @table.set_group(task, group)
+}
+
+fn SharedTable.open_groups(edit self) -> GroupCursor { @table.open_groups() }
+
+fn SharedTable.poll_groups(edit self, edit cursor: GroupCursor) fails ReadError {
+  @table.poll(edit cursor)
+}
+
+fn SharedTable.read_groups(self, edit cursor: GroupCursor) -> List<GroupRecord>
+    fails ReadError | BadGroupRecord {
+  read_some_groups(@table, edit cursor, 1)
 }
 
 fn SharedTable.cpu_ns(self) -> u64 { @table.totals.cpu_ns }
@@ -59,6 +89,49 @@ test "monitors' totals add up while other cores run jobs" {
       _ = cores.map([0, 1, 2, 3], core => {
         if core < 2 { return run_jobs() }
         watch() catch :start_over { expect history_size == 2 }
+      })
+    })
+
+    expect Kernel.cpu_ns() == 42
+  }
+}
+
+fn run_moving_jobs() {
+  for _ in 0..3 {
+    job = Kernel.spawn()
+    Kernel.charge(job, 3)
+    Kernel.set_group(job, 1)
+    Kernel.charge(job, 4)
+    Kernel.exit(job)
+  }
+}
+
+// A view that mixed two moments would count a moving job in both groups, or in neither.
+fn watch_groups() {
+  var cursor = Kernel.open_groups()
+  var billed_ns = [u64(0); 2], alive = [u64(0); 2]
+  for round in 0..4 {
+    if round > 0 { Kernel.poll_groups(edit cursor) }
+    while not cursor.is_done() {
+      for record in Kernel.read_groups(edit cursor) {
+        billed_ns[record.figures.group] += record.cpu_delta_ns
+        alive[record.figures.group] = record.figures.alive
+      }
+    }
+
+    expect billed_ns.sum() == cursor.totals.cpu_ns and Int(alive.sum()) == cursor.totals.alive
+    expect billed_ns[0] % 3 == 0 and billed_ns[1] % 4 == 0
+  }
+}
+
+test "accountants' bills add up while other cores move jobs between groups" {
+  // Two readers take 8 views, so with two groups only the smaller history can fill.
+  history_size = each(2, 16)
+  with Kernel = SharedTable { table: TaskTable.new(2, 1, 2, history_size) } {
+    simulate(only: [], () => {
+      _ = cores.map([0, 1, 2, 3], core => {
+        if core < 2 { return run_moving_jobs() }
+        watch_groups() catch :start_over { expect history_size == 2 }
       })
     })
 

@@ -1,8 +1,13 @@
 // Runs the table beside a plain version, which keeps every task that ever lived and copies them all
 // for each view.
 import random
-import taskwatch { Cursor, Event, LiveState, Record, Status, Task, TaskTable, Totals }
-import ./helpers { read_some }
+import taskwatch {
+  Cursor, Event, Figures, GroupCursor, GroupRecord, LiveState, Record, Status, Task, TaskTable,
+  Totals,
+}
+import ./helpers { read_some, read_some_groups }
+
+const group_count = 3
 
 data Model {
   // The task whose id is n is at n - 1.
@@ -13,6 +18,11 @@ data Model {
   // By the README's rule, each birth uses an entry, and so does a task's first change after a view.
   entries_used: Int = 0,
   touched_since_view: Set<u64> = Set(),
+  // The time that was charged in each group. Its other figures are worked out from the tasks.
+  group_ns: [u64; group_count] = [0; group_count],
+  // A group uses an entry when its figures first change after a group cursor's view.
+  group_entries_used: Int = 0,
+  groups_touched_since_view: Set<u16> = Set(),
 }
 
 fn is_live(status: Status) -> Bool { status.state is not :exited(_) }
@@ -33,6 +43,35 @@ fn Model.totals(self) -> Totals {
     cpu_ns: @charged_ns,
     exited_cpu_ns: exited.sum(task => task.cpu_ns),
   }
+}
+
+fn Model.figures(self) -> List<Figures> {
+  List.filled_by(group_count, group => {
+    members = @tasks.filter(task => Int(task.group) == group)
+    live = members.filter(is_live)
+    Figures {
+      group: u16(group),
+      alive: u64(live.size),
+      exits: u64(members.size - live.size),
+      memory_bytes: u64.of(live.sum(task => i128(task.memory_bytes))) else u64.max_value(),
+      cpu_ns: @group_ns[group],
+    }
+  })
+}
+
+fn Model.use_group_entries(edit self, changed: [GroupRecord]) {
+  for record in changed {
+    if not @groups_touched_since_view.has(record.figures.group) { @group_entries_used += 1 }
+    @groups_touched_since_view.add(record.figures.group)
+  }
+}
+
+// A snapshot is the changes since all the figures were zero.
+fn plain_group_changes(before: [Figures], after: [Figures]) -> List<GroupRecord> {
+  after.filter(figures => figures != before[figures.group]).map(figures => GroupRecord {
+    figures,
+    cpu_delta_ns: figures.cpu_ns - before[figures.group].cpu_ns,
+  })
 }
 
 fn plain_snapshot(tasks: [Status]) -> List<Record> {
@@ -71,37 +110,75 @@ data Reader {
   reported_ns: u64,
 }
 
+data GroupReader {
+  cursor: GroupCursor,
+  view: Model,
+  owed: List<GroupRecord>,
+  is_snapshot: Bool = true,
+  needs_from: Int,
+  reported_ns: [u64; group_count] = [0; group_count],
+}
+
 data World {
   table: TaskTable,
   max_tasks: Int,
   history_size: Int,
+  group_history_size: Int,
   model: Model = Model {},
+  figures: List<Figures> = Model {}.figures(),
   live: List<Task> = [],
   readers: Map<Int, Reader> = Map(),
   restarts: Int = 0,
   records_read: Int = 0,
+  group_readers: Map<Int, GroupReader> = Map(),
+  group_restarts: Int = 0,
+  group_records_read: Int = 0,
 }
 
-fn World.new(max_tasks: Int, history_size: Int) -> World {
-  World { table: TaskTable.new(max_tasks, history_size), max_tasks, history_size }
+fn World.new(max_tasks: Int, history_size: Int, group_history_size: Int = 8) -> World {
+  table = TaskTable.new(max_tasks, history_size, group_count, group_history_size)
+  World { table, max_tasks, history_size, group_history_size }
 }
 
-type Change = charge(u8) | set_state(LiveState) | set_memory(u8) | adopt | exit(i32)
+type Change =
+  | charge(u8)
+  | set_state(LiveState)
+  | set_memory(u8)
+  | hog_memory(u8)
+  | adopt
+  | move(Group)
+  | exit(i32)
+
+type Group = Int where 0 <= it < group_count
 type ReaderId = Int where 0 <= it <= 2
 type Amount = Int where 1 <= it <= 6
 
 // A u8 picks a live task. To advance is to open a cursor, read it or poll it, whichever comes next.
-type Step = spawn(u8) | change(u8, Change) | open(ReaderId) | advance(ReaderId, Amount, Amount)
+type Step =
+  | spawn(u8)
+  | spawn_into(u8, Group)
+  | change(u8, Change)
+  | open(ReaderId)
+  | advance(ReaderId, Amount, Amount)
+  | open_groups(ReaderId)
+  | advance_groups(ReaderId, Amount, Amount)
 
 fn World.take_step(edit self, step: Step) {
   match step {
-    :spawn(pick) => @spawn(pick)
+    :spawn(pick) => @spawn(pick, none)
+    :spawn_into(pick, group) => @spawn(pick, group)
     :change(pick, change) => @change(pick, change)
     :open(id) => @open(id)
     :advance(id, room, max_steps) => @advance(id, room, max_steps)
+    :open_groups(id) => @open_groups(id)
+    :advance_groups(id, room, max_steps) => @advance_groups(id, room, max_steps)
   }
 
   expect @table.totals == @model.totals()
+  figures = @model.figures()
+  for group in 0..group_count { expect @table.figures(group) == figures[group] }
+  @model.use_group_entries(plain_group_changes(@figures, figures))
+  @figures = figures
 }
 
 // Any refusal that isn't expected here fails the test, however far behind the readers are.
@@ -115,6 +192,7 @@ fn World.change(edit self, pick: u8, change: Change) {
       @table.charge(task, ns)
       status.cpu_ns += ns
       @model.charged_ns += ns
+      @model.group_ns[status.group] += ns
     }
     :set_state(state) => {
       @table.set_state(task, state)
@@ -123,6 +201,14 @@ fn World.change(edit self, pick: u8, change: Change) {
     :set_memory(bytes) => {
       @table.set_memory(task, bytes)
       status.memory_bytes = bytes
+    }
+    :hog_memory(spare_bytes) => {
+      status.memory_bytes = u64.max_value() - spare_bytes
+      @table.set_memory(task, status.memory_bytes)
+    }
+    :move(group) => {
+      @table.set_group(task, group)
+      status.group = u16(group)
     }
     :adopt => if index > 0 {
       @table.set_parent(task, @live[0])
@@ -138,14 +224,15 @@ fn World.change(edit self, pick: u8, change: Change) {
   @model.put(status)
 }
 
-fn World.spawn(edit self, pick: u8) {
+fn World.spawn(edit self, pick: u8, group: Int?) {
   parent = @live.get(Int(pick) % (@live.size + 1)).map(task => task)
   if @live.size == @max_tasks {
-    expect @table.spawn(parent) fails :table_full
+    expect @table.spawn(parent, group: group) fails :table_full
     return
   }
 
-  @live.push(@table.spawn(parent, pick))
+  @live.push(@table.spawn(parent, pick, group))
+  inherited = parent.map(task => @model.tasks[Int(task.id) - 1].group) else 0
   id = u64(@model.tasks.size + 1)
   @model.put(Status {
     id,
@@ -153,6 +240,7 @@ fn World.spawn(edit self, pick: u8) {
     state: :runnable,
     cpu_ns: 0,
     memory_bytes: pick,
+    group: u16(group else Int(inherited)),
   })
 }
 
@@ -232,6 +320,63 @@ fn read_step_by_step(
   records
 }
 
+fn World.open_groups(edit self, id: Int) {
+  cursor = @table.open_groups()
+  @model.groups_touched_since_view.clear()
+  owed = plain_group_changes(Model {}.figures(), @figures)
+  @group_readers[id] = GroupReader {
+    cursor,
+    view: @model,
+    owed,
+    needs_from: @model.group_entries_used,
+  }
+}
+
+fn World.advance_groups(edit self, id: Int, room: Int, max_steps: Int) {
+  var reader = @group_readers.get(id) else return @open_groups(id)
+  behind = @model.group_entries_used - reader.view.group_entries_used
+  {
+    if reader.cursor.is_done() {
+      @poll_groups(edit reader)
+    } else {
+      @read_groups(edit reader, room, max_steps)
+    }
+  } catch :start_over {
+    expect @model.group_entries_used - reader.needs_from > @group_history_size
+    @group_restarts += 1
+    return @open_groups(id)
+  }
+
+  expect behind <= @group_history_size
+  expect reader.cursor.totals == reader.view.totals()
+  if reader.cursor.is_done() {
+    expect reader.owed == [] and reader.reported_ns == reader.view.group_ns
+    reader.needs_from = reader.view.group_entries_used
+  }
+
+  @group_readers[id] = reader
+}
+
+fn World.poll_groups(edit self, edit reader: GroupReader) {
+  @table.poll(edit reader.cursor)
+  @model.groups_touched_since_view.clear()
+  reader.owed = plain_group_changes(reader.view.figures(), @figures)
+  reader.is_snapshot = false
+  reader.view = @model
+}
+
+fn World.read_groups(edit self, edit reader: GroupReader, room: Int, max_steps: Int) {
+  for record in read_some_groups(@table, edit reader.cursor, room, max_steps) {
+    index = reader.owed.find(record) else panic("{record} isn't owed, or came twice")
+
+    // Only a poll's records may come in any order.
+    expect index == 0 or not reader.is_snapshot
+    _ = reader.owed.remove(index)
+    reader.reported_ns[record.figures.group] += record.cpu_delta_ns
+    @group_records_read += 1
+  }
+}
+
 // Lets the table rest until every reader has seen all that happened.
 fn World.settle(edit self) {
   for id in @readers.keys() {
@@ -241,14 +386,23 @@ fn World.settle(edit self) {
 
     expect @readers[id].reported_ns == @table.totals.cpu_ns
   }
+
+  for id in @group_readers.keys() {
+    while @group_readers[id].view.figures() != @figures or not @group_readers[id].cursor.is_done() {
+      @advance_groups(id, 4, 16)
+    }
+
+    expect @group_readers[id].reported_ns.sum() == @table.totals.cpu_ns
+  }
 }
 
 test "the table agrees with the plain version" (
   steps: List<Step>,
   max_tasks: Amount,
   bits: Amount,
+  group_bits: Amount,
 ) {
-  var world = World.new(max_tasks, 1 << (bits - 1))
+  var world = World.new(max_tasks, 1 << (bits - 1), 1 << (group_bits - 1))
   for step in steps { world.take_step(step) }
   world.settle()
 }
@@ -261,16 +415,24 @@ const small_steps: List<Step> = [
   :advance(1, 6, 6),
 ]
 
-fn try_all(world: World, depth: Int) {
+const small_group_steps: List<Step> = [
+  :change(0, :charge(1)),
+  :change(0, :move(0)),
+  :change(0, :move(1)),
+  :advance_groups(0, 1, 1),
+  :advance_groups(1, 6, 6),
+]
+
+fn try_all(world: World, steps: [Step], depth: Int) {
   if depth == 0 {
     var settled = copy world
     return settled.settle()
   }
 
-  for step in small_steps {
+  for step in steps {
     var next = copy world
     next.take_step(step)
-    try_all(next, depth - 1)
+    try_all(next, steps, depth - 1)
   }
 }
 
@@ -278,7 +440,16 @@ test "it agrees for every order of seven steps on a tiny table" {
   set_time_limit(120s)
   var world = World.new(2, each(1, 2, 4))
   world.take_step(:spawn(0))
-  try_all(world, 7)
+  try_all(world, small_steps, 7)
+}
+
+test "it agrees for every order of six steps on a task that moves" {
+  set_time_limit(120s)
+  var world = World.new(1, 1, each(1, 2, 4))
+  world.take_step(:spawn(1))
+  world.take_step(:open_groups(0))
+  world.take_step(:open_groups(1))
+  try_all(world, small_group_steps, 6)
 }
 
 // Reader 0 is quick, reader 1 is slower, and reader 2 often falls behind.
@@ -303,4 +474,38 @@ test "it agrees over long runs, in which the ring wraps and readers start over" 
   for _ in 0..3000 { world.take_step(random_step(edit rng)) }
   world.settle()
   expect world.restarts > 0 and world.records_read > 300
+}
+
+// Half the steps are as above. The group readers have those three speeds too.
+fn random_step_with_groups(edit rng: random.Rng) -> Step {
+  pick = u8(rng.below(256))
+  match rng.below(100) {
+    0..=49 => random_step(edit rng)
+    50..=52 => :spawn_into(pick, rng.below(group_count))
+    53..=55 => :change(pick, :exit(0))
+    56..=65 => :change(pick, :move(rng.below(group_count)))
+    66..=69 => :change(pick, :hog_memory(u8(rng.below(3))))
+    70..=86 => :advance_groups(0, 6, 6)
+    87..=96 => :advance_groups(1, 1 + rng.below(6), 1 + rng.below(6))
+    else => :advance_groups(2, 1 + rng.below(6), 1 + rng.below(6))
+  }
+}
+
+test "it agrees over long runs with readers of both kinds" {
+  set_time_limit(120s)
+  var world = World.new(each(3, 12), 16, each(2, 8)), rng = random.new(each(1, 2, 3))
+  for _ in 0..3000 { world.take_step(random_step_with_groups(edit rng)) }
+  world.settle()
+  expect world.group_restarts > 0 and world.group_records_read > 300
+}
+
+test "with the default history, a lone group reader never starts over, however slow it is" {
+  var world = World.new(6, 1), rng = random.new(each(1, 2, 3))
+  world.table = TaskTable.new(6, 1, group_count)
+  for _ in 0..3000 {
+    step = random_step_with_groups(edit rng)
+    if step is not :advance_groups(0 | 1, _, _) { world.take_step(step) }
+  }
+
+  expect world.group_restarts == 0 and world.group_records_read > 30
 }
