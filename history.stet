@@ -80,16 +80,17 @@ fn History.overwrite(edit self, edit slots: [Version<R>], slot: u32, status: R) 
   claim old @end <= @end <= old @end + 1
   claim if @ledger.rows == (old @ledger).rows { @end == old @end }
 
+  // Writing before saving lets the compiler store only the fields that change.
   edit current = slots[slot]
-  is_birth = not current.status.is_alive()
-  if is_birth or (current.previous < @newest_view and status != current.status) {
-    current.previous = @save(current, slot)
+  was = copy current
+  current.status = status
+  is_birth = not was.status.is_alive()
+  if is_birth or (was.previous < @newest_view and status != was.status) {
+    current.previous = @save(was, slot)
     @ledger = proof_only(@ledger.with_saved_change(slot, status))
   } else {
     @ledger = proof_only(@ledger.with_unsaved_change(slot, status))
   }
-
-  current.status = status
 }
 
 fn History.save(edit self, version: Version<R>, slot: u32) -> Position {
