@@ -96,6 +96,8 @@ pub fn TaskTable.open_groups(edit self) -> GroupCursor {
 }
 
 fn Rows.open(edit self, totals: Totals) -> CursorOn<R> {
+  claim are_in_order(result.owed(), @history.ledger.homes)
+
   proof snapshot_plan_is_right(@history.ledger, @slots_used)
   pass: Pass<R> = :snapshot(Listing { slot_count: @slots_used })
   CursorOn { totals, view: @history.take_view(), pass, now: @history.ledger }
@@ -126,6 +128,9 @@ pub fn TaskTable.poll<R: Row>(edit self, edit cursor: CursorOn<R>) fails ReadErr
       and (old cursor).totals.cpu_ns + reported_ns(cursor.owed()) == @totals.cpu_ns
       and @steps_left(cursor) <= 2 * R.rows_in(self).history.ring.size
   }
+
+  // It uses up none of the other kind of reader's history.
+  claim R.spares_others(old self, self)
 
   // A refused poll loses nothing for this reader, and uses up no history for the others.
   claim if fails { identical(cursor, old cursor) and identical(self, old self) }

@@ -87,7 +87,21 @@ pub fn unpack_all_groups(bytes: [u8]) -> List<GroupRecord> fails BadGroupRecord 
     if are_packed(records, bytes) { succeeds and result == records }
   }
 
-  bytes.chunks(record_size).map(chunk => GroupRecord.unpack(chunk))
+  spec chunks = bytes.chunks(record_size).remaining()
+  prove every records: List<GroupRecord> {
+    if are_packed(records, bytes) {
+      chunks.size == records.size
+        and every i, chunk in chunks { is_packed_group(records[i], chunk) }
+    }
+  }
+
+  unpacked = bytes.chunks(record_size).map(chunk => GroupRecord.unpack(chunk))
+  prove unpacked.size == chunks.size
+  prove every i, chunk in chunks {
+    GroupRecord.unpack(chunk) returns record and record == unpacked[i]
+  }
+
+  unpacked
 }
 
 pub GroupRecord is Report {

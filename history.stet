@@ -19,7 +19,7 @@ type Position = Int where it >= not_saved
 const not_saved = -1
 
 // `previous` is where the slot's version before this one was saved.
-type Version<R: Row> { status: R, previous: Position }
+type Version<R: Row> { status: R, previous: Position = not_saved }
 
 // `next` is where the slot's version after this one was saved, if it has been. Snapshots follow a
 // slot's versions back by `previous`, and polls follow a task's forward by `next`.
@@ -88,6 +88,10 @@ fn History.overwrite(edit self, edit slots: [Version<R>], slot: u32, status: R) 
   if is_birth or (was.previous < @newest_view and status != was.status) {
     current.previous = @save(was, slot)
     @ledger = proof_only(@ledger.with_saved_change(slot, status))
+
+    // Taking the two parts one at a time keeps the search short.
+    prove has_no_row_twice(@ledger.changes, @newest_view)
+    prove ring_holds(@ring, @ledger.changes)
   } else {
     @ledger = proof_only(@ledger.with_unsaved_change(slot, status))
   }

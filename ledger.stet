@@ -9,7 +9,7 @@ type Change<R: Row> { slot: u32, saved: Version<R>, status: R }
 spec type Ledger<R: Row> {
   // The latest status of every row that ever lived. The one whose number is n is at n - 1.
   rows: List<R> = [],
-  // The slot that each of those rows had, and where its latest change is.
+  // The slot that each of those rows had, and where its latest change is, if it has had one.
   homes: List<Int> = [],
   latest: List<Int> = [],
   slots: List<Version<R>>,
@@ -19,20 +19,20 @@ spec type Ledger<R: Row> {
   claim slots_hold_live_rows(@slots, @rows, @homes)
   claim changes_lead_to_slots(@changes, @slots)
   claim changes_lead_to_rows(@changes, @rows, @homes, @latest)
+  claim if R.is_permanent() {
+    @rows.size == @slots.size and every i, home in @homes { home == i }
+  }
 
-// No slot has been saved. They're all vacant, or else each has a live row, in order.
 spec fn are_fresh<R: Row>(slots: [Version<R>]) -> Bool {
   every slot, version in slots {
-    version.previous == not_saved
-      and version.status.is_alive() == slots[0].status.is_alive()
-      and (not version.status.is_alive() or version.status.number() == slot + 1)
+    version.previous == not_saved and version.status.is_first_in(slot)
   }
 }
 
 spec fn Ledger.new(slots: [Version<R>]) -> Ledger<R> {
-  require slots.size > 0 and are_fresh(slots)
+  require are_fresh(slots)
 
-  if not slots[0].status.is_alive() { return Ledger { slots } }
+  if not R.is_permanent() { return Ledger { slots } }
   Ledger {
     rows: slots.map(version => version.status),
     homes: range_list(0, slots.size),
@@ -77,7 +77,7 @@ spec fn was_in_slot<R: Row>(
   previous < end <= changes.size
     and every at in previous + 1..end { changes[at].slot != slot }
     and if previous == not_saved {
-      not version.status.is_alive()
+      version.status.is_first_in(slot)
     } else {
       changes[previous].slot == slot and changes[previous].status == version.status
     }
@@ -92,7 +92,13 @@ spec fn changes_lead_to_rows<R: Row>(
   opaque
   homes.size == rows.size
     and latest.size == rows.size
-    and every i, at in latest { 0 <= at < changes.size and changes[at].status == rows[i] }
+    and every i, at in latest {
+      if at == not_saved {
+        R.is_permanent() and rows[i].is_first_in(i)
+      } else {
+        0 <= at < changes.size and changes[at].status == rows[i]
+      }
+    }
     and every at, change in changes {
       i = change.status.number() - 1
       was = change.saved.status
@@ -136,9 +142,12 @@ spec fn Ledger.with_saved_change(self, slot: u32, status: R) -> Ledger<R> {
 
 // A change that's merged into its row's latest entry.
 spec fn Ledger.with_unsaved_change(self, slot: u32, status: R) -> Ledger<R> {
-  require @allows(slot, status) and @slots[slot].status.is_alive()
+  require @allows(slot, status)
+    and @slots[slot].status.is_alive()
+    and (@slots[slot].previous != not_saved or status == @slots[slot].status)
 
   previous = @slots[slot].previous
+  if previous == not_saved { return self }
   Ledger {
     ..self,
     rows: put(@rows, status.number(), status),

@@ -37,6 +37,8 @@ spec fn Rows.lag(self, cursor: CursorOn<R>) -> Int {
 
 pub spec fn TaskTable.history_size(self) -> Int { @task_rows.history.ring.size }
 
+pub spec fn TaskTable.group_history_size(self) -> Int { @groups.rows.history.ring.size }
+
 spec fn TaskTable.has_lost<R: Row>(self, cursor: CursorOn<R>) -> Bool {
   R.rows_in(self).has_lost(cursor)
 }
@@ -78,8 +80,12 @@ spec fn task_listing(task: Status) -> Record? {
 }
 
 spec fn group_listing(figures: Figures) -> GroupRecord? {
-  if figures.alive + figures.exits + figures.memory_bytes + figures.cpu_ns == 0 { return none }
+  if is_all_zero(figures) { return none }
   GroupRecord { figures, cpu_delta_ns: figures.cpu_ns }
+}
+
+spec fn is_all_zero(figures: Figures) -> Bool {
+  figures.alive == 0 and figures.exits == 0 and figures.memory_bytes == 0 and figures.cpu_ns == 0
 }
 
 // The records tell of each row that differs between these two moments exactly once, and nothing
@@ -143,6 +149,11 @@ spec fn are_just<P: Report>(records: [P], wanted: [P?]) -> Bool {
 // The processor time that these records tell a monitor to add to its total.
 pub spec fn reported_ns<P: Report>(records: [P]) -> Int {
   records.sum(record => record.reported_ns())
+}
+
+// The part of that time that's for this group.
+pub spec fn billed_ns(records: [GroupRecord], group: Int) -> Int {
+  records.sum(record => if record.figures.group == group { record.cpu_delta_ns } else { 0 })
 }
 
 // The processor time of all these rows, whether or not they have exited.

@@ -1,7 +1,9 @@
 // Laws about several calls. This file is only here for its proofs, and users can't import it.
 import ./taskwatch {
-  Cursor, LiveState, MaxSteps, Record, Task, TaskTable, is_poll, is_snapshot, record_size,
-  reported_ns, unpack_all,
+  BadGroupRecord, BadRecord, Cursor, CursorOn, Figures, GroupCursor, GroupRecord, LiveState,
+  MaxSteps, Record, Row, Status, Task, TaskTable, are_by_number, billed_ns, is_poll, is_snapshot,
+  poll_bills_each_group, record_size, reported_ns, snapshot_bills_each_group, unpack_all,
+  unpack_all_groups,
 }
 
 // A packed record reads back as exactly what was packed, whatever was in the buffer before.
@@ -13,16 +15,27 @@ pub fn pack_then_unpack(record: Record, edit buffer: [u8]) -> Record {
   Record.unpack(buffer)
 }
 
+pub fn pack_then_unpack_group(record: GroupRecord, edit buffer: [u8]) -> GroupRecord {
+  require buffer.size == record_size
+  claim succeeds and result == record
+
+  record.pack(edit buffer)
+  GroupRecord.unpack(buffer)
+}
+
 // Anything that the kernel or another reader can do to a table.
 pub type Call =
-  | spawn(Task?, u64)
+  | spawn(Task?, u64, Int?)
   | charge(Task, u64)
   | set_state(Task, LiveState)
   | set_memory(Task, u64)
   | set_parent(Task, Task)
+  | set_group(Task, Int)
   | exit(Task, i32)
   | open
   | poll(Cursor)
+  | open_groups
+  | poll_groups(GroupCursor)
 
 // One read by our monitor, and all that happens before it.
 pub data Turn { calls: List<Call>, room: Room, max_steps: MaxSteps }
@@ -78,29 +91,125 @@ pub fn take_poll(edit table: TaskTable, edit cursor: Cursor, turns: [Turn]) -> L
   read_to_end(edit table, edit cursor, turns)
 }
 
+// A group snapshot shows the groups at one moment, in order, whatever happens while it's read. Its
+// times are each group's, and add up to the kernel's total.
+pub fn take_group_snapshot(
+  edit table: TaskTable,
+  turns: [Turn],
+) -> (GroupCursor, List<GroupRecord>) {
+  claim terminates
+  claim succeeds or fails :start_over
+  claim if 2 * call_count(turns) <= (old table).group_history_size() { succeeds }
+  claim if succeeds {
+    (cursor, records) = result
+    is_snapshot(records, (old table).all_figures())
+      and are_by_number(records)
+      and reported_ns(records) == (old table).totals.cpu_ns
+      and is_caught_up_with_groups(old table, cursor)
+      and table.owns(cursor)
+  }
+
+  claim if succeeds {
+    every group, figures in (old table).all_figures() {
+      billed_ns(result.1, group) == figures.cpu_ns
+    }
+  }
+
+  var cursor = table.open_groups()
+  proof snapshot_bills_each_group(cursor.owed(), table.all_figures())
+  records = read_to_end(edit table, edit cursor, turns)
+  (cursor, records)
+}
+
+spec fn is_caught_up_with_groups(then: TaskTable, cursor: GroupCursor) -> Bool {
+  cursor.is_done() and cursor.rows() == then.all_figures() and cursor.totals == then.totals
+}
+
+// A group poll tells of each group that differs from the last view exactly once, and of no others.
+// Its times take each group's bill to the group's time, and their sum to the kernel's total.
+pub fn take_group_poll(
+  edit table: TaskTable,
+  edit cursor: GroupCursor,
+  turns: [Turn],
+) -> List<GroupRecord> {
+  proved require table.owns(cursor) and cursor.is_done()
+
+  claim terminates
+  claim succeeds or fails :start_over
+  claim if (old table).lag(old cursor) + 2 * call_count(turns) <= (old table).group_history_size() {
+    succeeds
+  }
+
+  claim if succeeds {
+    is_poll(result, (old cursor).rows(), (old table).all_figures())
+      and (old cursor).totals.cpu_ns + reported_ns(result) == (old table).totals.cpu_ns
+      and is_caught_up_with_groups(old table, cursor)
+      and table.owns(cursor)
+  }
+
+  claim if succeeds {
+    every group, figures in (old table).all_figures() {
+      (old cursor).rows().get(group) is some(was)
+        and was.cpu_ns + billed_ns(result, group) == figures.cpu_ns
+    }
+  }
+
+  table.poll(edit cursor)
+  proof poll_bills_each_group(old cursor, cursor)
+  read_to_end(edit table, edit cursor, turns)
+}
+
+// What a monitor of either kind of row needs to know.
+trait Monitored: Row {
+  unpack_all(bytes: [u8]) -> List<Self.Record> fails BadRecord | BadGroupRecord
+
+  spec history_size(table: TaskTable) -> Int
+  spec entries_per_call() -> Int
+}
+
+Status is Monitored {
+  fn unpack_all(bytes: [u8]) -> List<Record> fails BadRecord { unpack_all(bytes) }
+
+  spec fn history_size(table: TaskTable) -> Int { table.history_size() }
+  spec fn entries_per_call() -> Int { 1 }
+}
+
+Figures is Monitored {
+  fn unpack_all(bytes: [u8]) -> List<GroupRecord> fails BadGroupRecord { unpack_all_groups(bytes) }
+
+  spec fn history_size(table: TaskTable) -> Int { table.group_history_size() }
+  spec fn entries_per_call() -> Int { 2 }
+}
+
 // Takes the turns, and then reads whatever is left while the table rests.
-fn read_to_end(edit table: TaskTable, edit cursor: Cursor, turns: [Turn]) -> List<Record> {
+fn read_to_end<R: Monitored>(
+  edit table: TaskTable,
+  edit cursor: CursorOn<R>,
+  turns: [Turn],
+) -> List<R.Record> {
   proved require table.owns(cursor)
 
   claim terminates
   claim succeeds or fails :start_over
-  claim if (old table).lag(old cursor) + call_count(turns) <= (old table).history_size() {
+  claim if (old table).lag(old cursor) + R.entries_per_call() * call_count(turns)
+      <= R.history_size(old table) {
     succeeds
   }
 
   claim table.owns(cursor)
-    and cursor.tasks() == (old cursor).tasks()
+    and cursor.rows() == (old cursor).rows()
     and cursor.totals == (old cursor).totals
   claim if succeeds { cursor.is_done() and result == (old cursor).owed() }
 
-  var records = List<Record>()
+  var records = List<R.Record>()
   spec lag = table.lag(cursor)
   for done, turn in turns {
-    invariant table.lag(cursor) <= lag + call_count(turns[..done])
+    invariant table.lag(cursor) <= lag + R.entries_per_call() * call_count(turns[..done])
     invariant table.owns(cursor) and records + cursor.owed() == (old cursor).owed()
 
     for made, call in turn.calls {
-      invariant table.owns(cursor) and table.lag(cursor) <= lag + call_count(turns[..done]) + made
+      invariant table.owns(cursor)
+        and table.lag(cursor) <= lag + R.entries_per_call() * (call_count(turns[..done]) + made)
 
       make_call(edit table, call)
     }
@@ -110,7 +219,7 @@ fn read_to_end(edit table: TaskTable, edit cursor: Cursor, turns: [Turn]) -> Lis
 
   while not cursor.is_done() {
     invariant table.owns(cursor) and records + cursor.owed() == (old cursor).owed()
-    invariant table.lag(cursor) <= lag + call_count(turns)
+    invariant table.lag(cursor) <= lag + R.entries_per_call() * call_count(turns)
     decreases table.steps_left(cursor)
 
     records.append(read_once(table, edit cursor, record_size, 1))
@@ -119,19 +228,19 @@ fn read_to_end(edit table: TaskTable, edit cursor: Cursor, turns: [Turn]) -> Lis
   records
 }
 
-fn read_once(
+fn read_once<R: Monitored>(
   table: TaskTable,
-  edit cursor: Cursor,
+  edit cursor: CursorOn<R>,
   room: Room,
   max_steps: MaxSteps,
-) -> List<Record> {
+) -> List<R.Record> {
   proved require table.owns(cursor)
 
   claim succeeds or fails :start_over
-  claim fails == (table.lag(old cursor) > table.history_size())
+  claim fails == (table.lag(old cursor) > R.history_size(table))
   claim table.lag(cursor) <= table.lag(old cursor)
   claim table.owns(cursor)
-    and cursor.tasks() == (old cursor).tasks()
+    and cursor.rows() == (old cursor).rows()
     and cursor.totals == (old cursor).totals
   claim if succeeds { result + cursor.owed() == (old cursor).owed() }
   claim if succeeds {
@@ -140,7 +249,7 @@ fn read_once(
 
   var buffer = List.filled(room, u8(0))
   size = table.read(edit cursor, edit buffer, max_steps)
-  unpack_all(buffer[..size])
+  R.unpack_all(buffer[..size])
 }
 
 fn make_call(edit table: TaskTable, call: Call) {
@@ -150,18 +259,31 @@ fn make_call(edit table: TaskTable, call: Call) {
     }
   }
 
+  claim every cursor: GroupCursor {
+    if (old table).owns(cursor) {
+      table.owns(cursor) and table.lag(cursor) <= (old table).lag(cursor) + 2
+    }
+  }
+
   claim table.history_size() == (old table).history_size()
+  claim table.group_history_size() == (old table).group_history_size()
 
   {
     match call {
-      :spawn(parent, memory_bytes) => _ = table.spawn(parent, memory_bytes)
+      :spawn(parent, memory_bytes, group) => _ = table.spawn(parent, memory_bytes, group)
       :charge(task, cpu_ns) => table.charge(task, cpu_ns)
       :set_state(task, state) => table.set_state(task, state)
       :set_memory(task, bytes) => table.set_memory(task, bytes)
       :set_parent(task, parent) => table.set_parent(task, parent)
+      :set_group(task, group) => table.set_group(task, group)
       :exit(task, code) => table.exit(task, code)
       :open => _ = table.open()
       :poll(other) => {
+        var cursor = copy other
+        table.poll(edit cursor)
+      }
+      :open_groups => _ = table.open_groups()
+      :poll_groups(other) => {
         var cursor = copy other
         table.poll(edit cursor)
       }

@@ -62,6 +62,13 @@ pub Status is Row {
 
   spec fn number(self) -> Int { @id }
   spec fn charged_ns(self) -> Int { @cpu_ns }
+  spec fn is_permanent() -> Bool { false }
+  spec fn is_first_in(self, _slot: Int) -> Bool { not @is_alive() }
+
+  spec fn spares_others(before: TaskTable, after: TaskTable) -> Bool {
+    identical(after.groups, before.groups)
+  }
+
   spec fn listing(self) -> Record? { task_listing(self) }
   spec fn difference(self, before: Status?) -> Record? { task_difference(before, self) }
 }

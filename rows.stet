@@ -3,7 +3,7 @@
 part of taskwatch
 
 // What the history and its cursors need to know about a kind of row.
-trait Row: Plain + Equal {
+internal trait Row: Plain + Equal {
   type Record: Report
 
   // Each kind of row has its own history, so its readers never use up another's.
@@ -22,13 +22,20 @@ trait Row: Plain + Equal {
   spec number(self) -> Int
   spec charged_ns(self) -> Int
 
+  // Whether every slot has a live row from the start, and what a slot holds until it's written.
+  spec is_permanent() -> Bool
+  spec is_first_in(self, slot: Int) -> Bool
+
+  // The other kind of row, and its history, are the same in both tables.
+  spec spares_others(before: TaskTable, after: TaskTable) -> Bool
+
   // What a snapshot and a poll ought to give. The claims compare the code above with these.
   spec listing(self) -> Self.Record?
   spec difference(self, before: Self?) -> Self.Record?
 }
 
 // What a monitor is told about a row.
-trait Report: Plain + Equal {
+internal trait Report: Plain + Equal {
   pack(self, edit out: [u8])
     require out.size == record_size
 
@@ -48,13 +55,12 @@ type Rows<R: Row> {
   claim @history.ledger.slots == @slots and @history.matches_ledger()
   claim @slots_used <= @slots.size and every home in @history.ledger.homes { home < @slots_used }
 
-// `first_row` says what each slot holds at the start. Either they're all alive, or none is.
-fn Rows.new(size: Size, history_size: HistorySize, first_row: pure fn(Size) -> R) -> Rows<R> {
-  require size > 0
+fn Rows.new(take slots: List<Version<R>>, history_size: HistorySize) -> Rows<R> {
+  require slots.size > 0
+  proved require are_fresh(slots)
 
-  slots = List.filled_by(size, slot => Version { status: first_row(slot), previous: not_saved })
   history = History.new(history_size, slots)
-  slots_used = if slots[0].status.is_alive() { size } else { 0 }
+  slots_used = if slots[0].status.is_alive() { slots.size } else { 0 }
   Rows { slots, history, slots_used }
 }
 

@@ -3,7 +3,13 @@
 pub module
 
 part cursors, group_records, groups, history, ledger, promises, records, rows
-part proofs/plans, proofs/polls, proofs/ring, proofs/snapshots, proofs/steps, proofs/sums
+part proofs/figures
+part proofs/plans
+part proofs/polls
+part proofs/ring
+part proofs/snapshots
+part proofs/steps
+part proofs/sums
 
 // This is kernel code, so a release has to prove each index and sum.
 must only panic explicitly
@@ -53,14 +59,26 @@ pub type TaskTable {
   last_id: TaskId = 0,
   pub readonly totals: Totals = Totals {},
 }
-  claim @tasks().size == @last_id
+  claim @tasks().size == @last_id and @task_rows.slots.size < 1 << 32
 
   // The totals agree with the tasks.
   claim @totals.cpu_ns == charged_ns(@tasks())
   claim @totals.cpu_ns == @totals.exited_cpu_ns + @tasks().sum(live_cpu_ns)
+  claim @totals.alive == @tasks().count(task => task.is_alive())
   claim @totals.alive == @task_rows.slots.count(slot => slot.status.is_alive())
   claim @totals.cpu_ns
     == @totals.exited_cpu_ns + @task_rows.slots.sum(slot => live_cpu_ns(slot.status))
+
+  // The groups' figures agree with the tasks, and their times add up to the total.
+  claim every task in @tasks() { task.group < @all_figures().size }
+  claim every group, figures in @all_figures() {
+    figures.alive == alive_in(@tasks(), group)
+      and figures.exits == exits_in(@tasks(), group)
+      and figures.memory_bytes == min(memory_in(@tasks(), group), (1 << 64) - 1)
+      and @groups.memory_sums[group] == memory_in(@tasks(), group)
+  }
+
+  claim @totals.cpu_ns == charged_ns(@all_figures())
 
   // A parent is older than its child, so a walk up the tree always ends.
   claim every task in @tasks() { task.parent < task.id }
@@ -78,7 +96,12 @@ pub type TaskTable {
   // No processor time appears or vanishes, even when a task exits.
   claim every pub method except [charge] { @totals.cpu_ns == old @totals.cpu_ns }
 
-  // A monitor never changes a task, or what the kernel finds through its handle.
+  // Time stays in the group that it was charged in, whoever moves or exits.
+  claim every pub method except [charge] {
+    every group, was in (old self).all_figures() { @all_figures().get(group)?.cpu_ns == was.cpu_ns }
+  }
+
+  // A monitor never changes a task or a group, or what the kernel finds through its handle.
   claim every pub method except [
     spawn,
     charge,
@@ -90,12 +113,19 @@ pub type TaskTable {
   ] {
     identical(@task_rows.slots, old @task_rows.slots)
       and @tasks() == (old self).tasks()
+      and @all_figures() == (old self).all_figures()
       and every task: Task { @status(task) == (old self).status(task) }
   }
 
   // No call spoils a cursor, however many there are.
   claim every pub method {
     every cursor: Cursor {
+      if (old self).owns(cursor) { @owns(cursor) }
+    }
+  }
+
+  claim every pub method {
+    every cursor: GroupCursor {
       if (old self).owns(cursor) { @owns(cursor) }
     }
   }
@@ -115,6 +145,19 @@ pub type TaskTable {
     }
   }
 
+  claim every pub method {
+    every cursor: GroupCursor {
+      if (old self).owns(cursor) {
+        @steps_left(cursor) - (old self).steps_left(cursor)
+          <= if cursor.pass is :snapshot(_) {
+            @groups.rows.history.end - old @groups.rows.history.end
+          } else {
+            0
+          }
+      }
+    }
+  }
+
   // A call that changes no task uses no history. A task uses only one entry for each view, as
   // `matches_ledger` says, and only a reader takes a view.
   claim every pub method except [open, poll] {
@@ -124,12 +167,47 @@ pub type TaskTable {
     @tasks() != (old self).tasks() or @task_rows.history.end == old @task_rows.history.end
   }
 
+  // The same goes for the groups, and only a reader of groups takes a view of them.
+  claim every pub method except [open_groups, poll] {
+    @groups.rows.history.newest_view == old @groups.rows.history.newest_view
+  }
+
+  claim every pub method {
+    @all_figures() != (old self).all_figures()
+      or @groups.rows.history.end == old @groups.rows.history.end
+  }
+
   // The table and its history keep their sizes, and no call uses more than one entry.
   claim every pub method {
     @task_rows.slots.size == old @task_rows.slots.size
       and @task_rows.history.ring.size == old @task_rows.history.ring.size
       and old @task_rows.history.end <= @task_rows.history.end <= old @task_rows.history.end + 1
   }
+
+  // So do the groups and theirs, but a move changes two groups.
+  claim every pub method {
+    @all_figures().size == (old self).all_figures().size
+      and @group_history_size() == (old self).group_history_size()
+      and old @groups.rows.history.end
+        <= @groups.rows.history.end
+        <= old @groups.rows.history.end + 2
+  }
+
+  claim every pub method except [set_group] {
+    @groups.rows.history.end <= old @groups.rows.history.end + 1
+  }
+
+spec fn alive_in(tasks: [Status], group: Int) -> Int {
+  tasks.count(task => task.group == group and task.is_alive())
+}
+
+spec fn exits_in(tasks: [Status], group: Int) -> Int {
+  tasks.count(task => task.group == group and not task.is_alive())
+}
+
+spec fn memory_in(tasks: [Status], group: Int) -> Int {
+  tasks.sum(task => if task.group == group and task.is_alive() { task.memory_bytes } else { 0 })
+}
 
 spec fn live_cpu_ns<R: Row>(status: R) -> Int {
   if status.is_alive() { status.charged_ns() } else { 0 }
@@ -169,9 +247,16 @@ pub fn TaskTable.new(
   claim result.task_rows.slots.size == max_tasks
     and result.task_rows.history.ring.size == history_size
   claim result.totals == Totals {} and result.tasks() == []
+  claim result.all_figures().size == group_count
+  claim every figures in result.all_figures() { is_all_zero(figures) }
+  claim if group_history_size is some(size) {
+    result.group_history_size() == size
+  } else {
+    2 * group_count <= result.group_history_size() < 4 * group_count
+  }
 
   TaskTable {
-    task_rows: Rows.new(max_tasks, history_size, _ => never_used),
+    task_rows: Rows.new(List.filled(max_tasks, Version { status: never_used }), history_size),
     groups: Groups.new(
       group_count,
       group_history_size else default_group_history_size(group_count),
@@ -281,6 +366,14 @@ pub fn TaskTable.charge(edit self, task: Task, cpu_ns: u64) fails Refusal {
 
   claim if succeeds and (old self).status(task) is some(was) {
     @differs_by(old self, task, Status { ..was, cpu_ns: u64(was.cpu_ns + cpu_ns) })
+  }
+
+  // It's all billed to the group that the task is in now.
+  claim if succeeds and (old self).status(task) is some(was) {
+    every group, before in (old self).all_figures() {
+      @all_figures().get(group) is some(after)
+        and after.cpu_ns == before.cpu_ns + if group == was.group { cpu_ns } else { 0 }
+    }
   }
 
   status = @status(task) else fail :no_such_task

@@ -26,6 +26,7 @@ proof fn snapshot_plan_is_right<R: Row>(now: Ledger<R>, slot_count: Int) {
   require slot_count <= now.slots.size, every home in now.homes { home < slot_count }
 
   claim is_snapshot(records, now.rows) and reported_ns(records) == now.rows.sum(live_cpu_ns)
+  claim are_in_order(records, now.homes)
 
   plan_gives_wanted(
     snapshot_plan(now, slot_count),
