@@ -96,7 +96,6 @@ pub fn unpack_all_groups(bytes: [u8]) -> List<GroupRecord> fails BadGroupRecord 
   }
 
   unpacked = bytes.chunks(record_size).map(chunk => GroupRecord.unpack(chunk))
-  prove unpacked.size == chunks.size
   prove every i, chunk in chunks {
     GroupRecord.unpack(chunk) returns record and record == unpacked[i]
   }

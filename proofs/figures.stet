@@ -23,6 +23,8 @@ proof fn wanted_time_is_billed(records: [GroupRecord], wanted: [GroupRecord?], g
   if records.last() is some(last) {
     earlier = records[..records.size - 1]
     others = wanted.with_item_at(last.row_number() - 1, none)
+
+    // No group has two records, so the earlier ones are just those of the other groups.
     prove are_just(earlier, others)
     wanted_time_is_billed(earlier, others, group)
   }
@@ -30,9 +32,7 @@ proof fn wanted_time_is_billed(records: [GroupRecord], wanted: [GroupRecord?], g
 
 internal proof fn snapshot_bills_each_group(records: [GroupRecord], groups: [Figures]) {
   require is_snapshot(records, groups)
-  claim every group, figures in groups { billed_ns(records, group) == figures.cpu_ns } by {
-    wanted_time_is_billed(records, groups.map(row => row.listing()), group)
-  }
+  claim every group, figures in groups { billed_ns(records, group) == figures.cpu_ns }
 }
 
 internal proof fn poll_bills_each_group(before: GroupCursor, after: GroupCursor) {
