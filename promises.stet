@@ -55,12 +55,12 @@ pub spec fn CursorOn.has_given(self, earlier: CursorOn<R>, bytes: [u8]) -> Bool 
 // How many more steps the cursor needs if the table stays as it is. That's one for each slot or
 // entry that it has yet to visit, and one for each link that it has yet to follow.
 pub spec fn TaskTable.steps_left<R: Row>(self, cursor: CursorOn<R>) -> Int {
-  claim result >= 0 and (result == 0) == cursor.is_done()
-
   R.rows_in(self).steps_left(cursor)
 }
 
 spec fn Rows.steps_left(self, cursor: CursorOn<R>) -> Int {
+  claim result >= 0 and (result == 0) == cursor.is_done()
+
   if cursor.is_done() { return 0 }
   match cursor.pass {
     :snapshot(listing) =>

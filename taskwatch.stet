@@ -4,6 +4,7 @@ pub module
 
 part cursors, group_records, groups, history, ledger, promises, records, rows
 part proofs/figures
+part proofs/kinds
 part proofs/plans
 part proofs/polls
 part proofs/ring
