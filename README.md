@@ -1,7 +1,8 @@
 # taskwatch
 A task table for a simulated kernel, which monitors can read in small pieces while tasks are born
 and die. A cursor presents the table as it stood when it was opened. Each later poll gives just the
-differences, including tasks that were born and died in between, so totals stay complete.
+differences, including tasks that were born and died in between, so totals stay complete. Tasks are
+also accounted for by [group](#groups), with figures that survive a monitor's starting over.
 
 Add it to a Stet program with `stet add PATH/TO/THIS/FOLDER local/taskwatch`.
 
@@ -33,23 +34,26 @@ fn main() {
 }
 ```
 
-demo/main.stet is a whole monitor, which keeps a total and starts over when it's told to. Build it
-with `stet build demo/main.stet -o tmp/demo`, and run `tmp/demo`.
+demo/main.stet has a whole monitor, which keeps a total and starts over when it's told to, and an
+accountant that bills by group. Build it with `stet build demo/main.stet -o tmp/demo`, and run
+`tmp/demo`.
 
 ## Calls
 | The kernel calls | To |
 |-|-|
-| `spawn(parent, memory_bytes)` | Add a task, and get its `Task` handle. Ids count up from 1 and are never reused. |
+| `spawn(parent, memory_bytes, group)` | Add a task, and get its `Task` handle. Ids count up from 1 and are never reused. |
 | `charge(task, cpu_ns)` | Add to its processor time. |
 | `set_state`, `set_memory`, `set_parent` | Change its record. A new parent has to be older than its child. |
+| `set_group(task, group)` | Move it to another group. |
 | `exit(task, code)` | End it. Its slot is free at once. |
-| `status(task)`, `is_alive(task)`, `totals` | See the table as it is now. |
+| `status(task)`, `is_alive(task)`, `figures(group)`, `totals` | See the table as it is now. |
 
 | A monitor calls | To |
 |-|-|
 | `open()` | Get a `Cursor` on a snapshot. Its records are all `listed`. |
+| `open_groups()` | Get a `GroupCursor` on a snapshot of the groups. `read` and `poll` take either kind. |
 | `read(edit cursor, edit buffer, max_steps)` | Pack the next records, and get their size in bytes. It takes at most `max_steps` steps, 1024 by default, so it can give 0 bytes before `cursor.is_done()`. |
-| `poll(edit cursor)` | Move a cursor that's done on to the present. It then has one record for each task that was `born`, `changed`, `exited` or `born_and_exited`. |
+| `poll(edit cursor)` | Move a cursor that's done on to the present. A task cursor then has one record for each task that was `born`, `changed`, `exited` or `born_and_exited`. |
 
 A cursor is a plain value that the table knows nothing about. There can be any number, none has to
 be closed, and a copy reads the same records again. To share a table among cores, put it behind a
@@ -60,13 +64,56 @@ lock, as tests/cores.tests does.
 kernel's total when the cursor was opened or last polled.
 
 **History.** Old records go in a ring of `history_size` entries, a power of two. A birth uses one
-entry, and so does a task's first change or exit after any reader's `open` or `poll`. So a reader
-that polls often uses up the ring for slower ones. When an entry that a reader needs has been
+entry, and so does a task's first change or exit after any task cursor's `open` or `poll`. So a
+reader that polls often uses up the ring for slower ones. When an entry that a reader needs has been
 overwritten, its `read` and `poll` fail with `ReadError.start_over`. It should then drop what it
 knows, and `open` a new cursor, whose totals include the exits that it missed.
 
 Make `history_size` large enough for all the entries that are saved from a reader's `open` or `poll`
 until it has read its next poll. With less, that reader may have to start over every time.
+
+## Groups
+`TaskTable.new(max_tasks, history_size, group_count, group_history_size)` makes a table with 1 to
+65,536 groups, numbered from 0. It has one by default. A spawn that names no group takes its
+parent's, or 0 if it has no parent. `set_group` moves just that task, and adoption moves nobody. A
+group that the table lacks is refused with `no_such_group`, unless another refusal applies.
+
+| A group's `Figures` | Are |
+|-|-|
+| `alive` | How many live tasks it has. |
+| `exits` | How many tasks exited while they were in it. |
+| `memory_bytes` | Its live tasks' memory, or 2^64 - 1 while the true sum is larger. |
+| `cpu_ns` | The time that was charged to tasks while they were in it. |
+
+A group cursor is read, polled, copied and refused as a task cursor is, and has the same `totals`.
+Its snapshot lists the groups whose figures aren't all zero, in order of number, and takes a step
+for every group. A poll gives each group whose figures differ from the last view, in any order.
+
+```stet
+var cursor = table.open_groups(), buffer = [u8(0); 64 * record_size]
+while not cursor.is_done() {
+  size = table.read(edit cursor, edit buffer)
+  for record in unpack_all_groups(buffer[..size]) {
+    Console.print("group {record.figures.group} has used {record.figures.cpu_ns} ns")
+  }
+}
+```
+
+**Don't bill by adding up task records by group,** as that misplaces a moved task's time. A task's
+record has its latest group, but its time may have been charged in others. Use a group cursor.
+
+**Bills.** From zero, a group cursor's `cpu_delta_ns` add up to each group's time, and all together
+to `cursor.totals.cpu_ns`. A new cursor reports all of that time again. So after starting over, bill
+for `figures.cpu_ns` less what you have billed already, as the demo does.
+
+**The groups' history** is their own, so neither kind of reader uses up the other's. Its size is a
+power of two, by default the smallest that's at least twice `group_count`. A group uses one entry
+when its figures first change after any group cursor's opening or poll, and the rule for starting
+over is as for tasks. With the default, a lone group reader never has to, but one that's beside a
+faster group reader may.
+
+A program that doesn't mention groups behaves as it did before there were any. But `Status` has
+gained a field and `Refusal` a case, so a pattern or a `match` that lists them all needs one more.
 
 ## Limits
 - **A kernel has one table, and never rewinds it.** A cursor or a `Task` isn't checked against its
@@ -85,8 +132,8 @@ until it has read its next poll. With less, that reader may have to start over e
   `set_parent`.
 
 ## A packed record
-A record is 48 bytes, and its numbers are little-endian. `Record.unpack` reads one without
-allocating. It ignores the last two bytes, and a live task's exit code.
+A task's record is 48 bytes, and its numbers are little-endian. `Record.unpack` reads one without
+allocating. It ignores a live task's exit code.
 
 | Offset | Type | Field |
 |-:|-|-|
@@ -98,7 +145,11 @@ allocating. It ignores the last two bytes, and a live task's exit code.
 | 40 | i32 | exit code, or 0 while it's alive |
 | 44 | u8 | state: 1 runnable, 2 running, 3 sleeping, 4 blocked, 5 stopped, 6 exited |
 | 45 | u8 | event: 1 listed, 2 born, 3 changed, 4 exited, 5 born and exited |
-| 46 | u16 | 0 |
+| 46 | u16 | group |
+
+A group's record is 48 bytes too, and `GroupRecord.unpack` reads one. It's six little-endian u64s:
+group, live tasks, exits, memory, processor time, and the part of that time that this cursor hadn't
+reported yet.
 
 ## Speed
 `new` allocates 52 bytes for each task and 64 for each entry of history. With four million tasks on
@@ -106,9 +157,25 @@ one core of a server, test/scale.stet measured:
 
 | | In table order | At random, while the table changes |
 |-|-:|-:|
-| A change by the kernel | 3 to 13 ns | 100 ns |
-| Reading and unpacking a snapshot's record | 4 ns | 14 ns |
-| Reading and unpacking a poll's record | 7 ns | 17 ns |
+| A change by the kernel | 3 to 13 ns | 125 ns |
+| Reading and unpacking a snapshot's record | 5 ns | 16 ns |
+| Reading and unpacking a poll's record | 9 ns | 20 ns |
+
+**What groups cost.** `new` allocates 64 bytes for each group and 64 for each entry of their
+history. With the default history, that's 192 bytes for one group and 12 MiB for 65,536. Tasks and
+their history take no more room than before.
+
+Every table keeps figures, even with one group, as in the times above. On the same machine without
+them, a charge in table order took as long, a spawn 7 ns and not 11, and a change at random 112 ns
+and not 125. More groups add no work, but miss the cache more often. With 65,536 of them,
+test/groups.stet measured:
+
+| | Time |
+|-|-:|
+| A charge, in table order | 5 ns |
+| A spawn into a random group | 21 ns |
+| Moving a random task to a random group and charging it, with an exit and a spawn in one of eight | 290 ns |
+| Reading and unpacking a group's record, while the table changes | 12 to 19 ns |
 
 ## What's proved
 **SPEC.md's promises** hold for a cursor that's used with the table it came from, with any buffer
@@ -124,30 +191,44 @@ sizes and step limits, and whatever the kernel and other readers do between its 
   a poll. A call saves at most one entry, and none if it changes no task. A task gets at most one
   between two views.
 
-**Reads.**
+**Groups,** on the same terms.
+- A group's live tasks, exits and memory always agree with the tasks. Its time changes only when a
+  task that's in it is charged, and by just that much. The groups' times add up to the total.
+- A group snapshot lists each group that wasn't all zero at its opening exactly once, as it was
+  then, in order of number, and no others. A poll reports each group that differs from the last view
+  exactly once, and no others.
+- The times that a group cursor reports add up, from zero, to each group's time and to the total.
+- The rule for starting over is the one above, with the groups' history. A move saves at most two
+  entries there, any other call at most one, and none if it changes no figure. A group gets at most
+  one between two views.
+- Opening, polling and reading one kind of cursor uses up none of the other kind's history.
+
+**Reads,** of either kind of cursor.
 - A read takes at most `max_steps` steps. It goes on until its buffer is full, its steps are used or
   its cursor is done, and leaves the rest of the buffer alone.
 - Each step gets past exactly one slot, entry or link, so it can neither skip a run nor stand still.
-  A snapshot starts with at most `max_tasks` steps to go, and gains at most one for each entry
-  that's saved. A poll has at most twice `history_size`.
-- `open`, `poll` and `read` always end, allocate nothing and change no task. A `read` that fails
-  leaves its cursor and buffer as they were. A `poll` that fails leaves its cursor and the table as
-  they were, so it uses up nobody's history.
+  A snapshot starts with at most `max_tasks` or `group_count` steps to go, and gains at most one for
+  each entry that's saved. A poll has at most twice its history's size.
+- `open`, `open_groups`, `poll` and `read` always end, allocate nothing and change no task or group.
+  A `read` that fails leaves its cursor and buffer as they were. A `poll` that fails leaves its
+  cursor and the table as they were, so it uses up nobody's history.
 
 **The kernel's calls.**
-- They always end and allocate nothing. Whether one succeeds doesn't depend on the history or on any
-  reader, and one that's refused changes nothing.
+- They always end and allocate nothing. By Stet's model of steps, their work has a fixed limit,
+  however many tasks, groups and readers there are.
+- Whether one succeeds doesn't depend on a history, a reader or a group's figures, and one that's
+  refused changes nothing.
 - One that succeeds makes just the change that it was asked for, and every other task stays as it
   was. Ids are never reused, and a parent is always older than its child.
 - The total processor time changes only by what's charged. It always equals the time of all the
   tasks that ever lived, and also the live tasks' time plus `exited_cpu_ns`.
 
 **Records** have their fields at the offsets above, and read back as exactly what was packed, by
-`Record.unpack` or `unpack_all`. No bytes can make `Record.unpack` panic, and it refuses a wrong
-size or an unknown state or event.
+`unpack`, `unpack_all` or `unpack_all_groups`. No bytes can make an `unpack` panic, and it refuses a
+wrong size, an unknown state or event, or a group's number above 65,535.
 
-**Panics.** `open` and `poll` never panic, and nor does `read` with the table's own cursor. The
-kernel's calls panic only at the checks on the two counts below.
+**Panics.** `open`, `open_groups` and `poll` never panic, and nor does `read` with the table's own
+cursor. The kernel's calls panic only at the checks on the two counts below.
 
 The claims compare the table with a ledger of all that has happened, which only proofs keep
 (ledger.stet). promises.stet defines their words, proved.stet puts them together for a whole
@@ -156,18 +237,21 @@ snapshot and a whole poll, and proofs/ has the lemmas.
 ## What's checked at run time
 Each of these panics:
 - A count of births or of saved entries that no longer fits in 64 bits, which would take centuries.
-- An argument that's out of range: a `max_tasks` outside 1 to 2^32 - 1, a `history_size` that isn't
-  a power of two, a `max_steps` below 1, `exited` given to `set_state`, or a buffer for `pack` that
-  isn't 48 bytes.
+- An argument that's out of range: a `max_tasks` outside 1 to 2^32 - 1, a `group_count` outside 1
+  to 65,536, a history's size that isn't a power of two, a `max_steps` below 1, `exited` given to
+  `set_state`, or a buffer for `pack` that isn't 48 bytes.
 
 ## What's only tested
-- That a step, `open`, `poll` and the kernel's calls each take constant time. The proofs count how
-  far a step moves its cursor, so they wouldn't notice a loop that moves nothing. test/bounded.stet
-  times each call at its worst spots, in a small table and in a large one.
+- That a step, an opening and a poll each take constant time. The proofs count how far a step moves
+  its cursor, so they wouldn't notice a loop that moves nothing. test/bounded.stet times each call
+  at its worst spots, in a small table and in a large one.
+- That a lone group reader never has to start over with the default history.
 - Which `Refusal` a refused call gives, and the numbers that stand for states and events.
-- That `unpack_all` fails on a record that's cut off or damaged, and doesn't skip it.
+- That `unpack_all` and `unpack_all_groups` fail on a record that's cut off or damaged, and don't
+  skip it.
 - Sharing a table among cores, under a lock. The proofs take the calls to be made one at a time.
 
 The tests also compare the table with a plain version that copies everything for each view,
-including the order of a poll's records: on generated steps, on every order of seven steps in a tiny
-table, and on long random runs. test/scale.stet fills one with four million tasks.
+including the order of a task poll's records: on generated steps, on every order of six or seven
+steps in a tiny table, and on long random runs. test/scale.stet fills one with four million tasks,
+and test/groups.stet spreads as many over 65,536 groups.
