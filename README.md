@@ -214,10 +214,8 @@ sizes and step limits, and whatever the kernel and other readers do between its 
   cursor and the table as they were, so it uses up nobody's history.
 
 **The kernel's calls.**
-- They always end and allocate nothing. By Stet's model of steps, their work has a fixed limit,
-  however many tasks, groups and readers there are.
-- Whether one succeeds doesn't depend on a history, a reader or a group's figures, and one that's
-  refused changes nothing.
+- They always end and allocate nothing. Whether one succeeds doesn't depend on a history, a reader
+  or a group's figures, and one that's refused changes nothing.
 - One that succeeds makes just the change that it was asked for, and every other task stays as it
   was. Ids are never reused, and a parent is always older than its child.
 - The total processor time changes only by what's charged. It always equals the time of all the
@@ -242,9 +240,10 @@ Each of these panics:
   `set_state`, or a buffer for `pack` that isn't 48 bytes.
 
 ## What's only tested
-- That a step, an opening and a poll each take constant time. The proofs count how far a step moves
-  its cursor, so they wouldn't notice a loop that moves nothing. test/bounded.stet times each call
-  at its worst spots, in a small table and in a large one.
+- That a step, an opening, a poll and the kernel's calls each take constant time, however many
+  tasks, groups and readers there are. The proofs count how far a step moves its cursor, so they
+  wouldn't notice a loop that moves nothing. test/bounded.stet times each call at its worst spots,
+  in a small table and in a large one.
 - That a lone group reader never has to start over with the default history.
 - Which `Refusal` a refused call gives, and the numbers that stand for states and events.
 - That `unpack_all` and `unpack_all_groups` fail on a record that's cut off or damaged, and don't

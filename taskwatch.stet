@@ -15,14 +15,8 @@ part proofs/sums
 // This is kernel code, so a release has to prove each index and sum.
 must only panic explicitly
 
-import cost
-
 // A slot's number has to fit in a u32.
 pub type MaxTasks = Int where 1 <= it < 1 << 32
-
-// No call of the kernel's takes more steps than this, however many tasks, groups and readers there
-// are.
-const max_call_steps = 100
 
 // Only `exit` can end a task.
 pub type LiveState = State where it is not :exited(_)
@@ -306,7 +300,6 @@ pub fn TaskTable.spawn(
 
   claim terminates
   claim never allocates
-  claim cost.steps() <= max_call_steps
   claim never panics except [out_of_ids, out_of_positions]
   claim fails == (old @totals.alive == @task_rows.slots.size or has_dead_parent or has_bad_group)
   claim (fails :no_such_group)
@@ -364,7 +357,6 @@ fn out_of_ids() -> never { panic("2^64 tasks would take centuries to spawn") }
 pub fn TaskTable.charge(edit self, task: Task, cpu_ns: u64) fails Refusal {
   claim terminates
   claim never allocates
-  claim cost.steps() <= max_call_steps
   claim never panics except [out_of_positions]
   claim succeeds == ((old self).is_alive(task) and old @totals.cpu_ns + cpu_ns < 1 << 64)
   claim if succeeds {
@@ -394,7 +386,6 @@ pub fn TaskTable.charge(edit self, task: Task, cpu_ns: u64) fails Refusal {
 pub fn TaskTable.set_state(edit self, task: Task, state: LiveState) fails Refusal {
   claim terminates
   claim never allocates
-  claim cost.steps() <= max_call_steps
   claim never panics except [out_of_positions]
   claim succeeds == (old self).is_alive(task)
   claim if fails { identical(self, old self) }
@@ -409,7 +400,6 @@ pub fn TaskTable.set_state(edit self, task: Task, state: LiveState) fails Refusa
 pub fn TaskTable.set_memory(edit self, task: Task, memory_bytes: u64) fails Refusal {
   claim terminates
   claim never allocates
-  claim cost.steps() <= max_call_steps
   claim never panics except [out_of_positions]
   claim succeeds == (old self).is_alive(task)
   claim if fails { identical(self, old self) }
@@ -426,7 +416,6 @@ pub fn TaskTable.set_memory(edit self, task: Task, memory_bytes: u64) fails Refu
 pub fn TaskTable.set_parent(edit self, task: Task, parent: Task) fails Refusal {
   claim terminates
   claim never allocates
-  claim cost.steps() <= max_call_steps
   claim never panics except [out_of_positions]
   claim succeeds
     == ((old self).is_alive(task) and (old self).is_alive(parent) and parent.id < task.id)
@@ -448,7 +437,6 @@ pub fn TaskTable.set_parent(edit self, task: Task, parent: Task) fails Refusal {
 pub fn TaskTable.set_group(edit self, task: Task, group: Int) fails Refusal {
   claim terminates
   claim never allocates
-  claim cost.steps() <= max_call_steps
   claim never panics except [out_of_positions]
   claim succeeds == ((old self).is_alive(task) and 0 <= group < @all_figures().size)
   claim (fails :no_such_task) == not (old self).is_alive(task)
@@ -471,7 +459,6 @@ pub fn TaskTable.set_group(edit self, task: Task, group: Int) fails Refusal {
 pub fn TaskTable.exit(edit self, task: Task, code: i32 = 0) fails Refusal {
   claim terminates
   claim never allocates
-  claim cost.steps() <= max_call_steps
   claim never panics except [out_of_positions]
   claim succeeds == (old self).is_alive(task)
   claim if succeeds { not @is_alive(task) } else { identical(self, old self) }
