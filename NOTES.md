@@ -1,7 +1,11 @@
 # Notes
 
 ## Open questions
-None.
+- **Should growing a history bring back a cursor that had already fallen out of it?** The ticket on
+  resizing says that a cursor that's within the new size carries on. But one that's 5 entries behind
+  in a history of 4 has lost an entry, and a resize to 16 can't get it back. Rule 4 outranks the
+  ticket, so that cursor starts over, whether or not it has been told yet. So does one that a
+  shrink left behind, even if the history grows again before its next read.
 
 ## Rules that must always hold
 1. A snapshot lists every task that was alive at its opening exactly once, as it was then, and no
@@ -10,7 +14,8 @@ None.
    died in between, and about no others.
 3. The processor time that I'm told about, including exits, adds up to the kernel's own total.
 4. If history that I need is gone, I'm told to start over, and never given a wrong or partial
-   answer as if it were whole. I'm told that only when the history is really full.
+   answer as if it were whole. I'm told that only if I am, or once was, further behind than the
+   size that the history had at that moment.
 5. No task is delayed or refused because of a reader.
 6. One read does a bounded amount of work, however large the table and the history are. It always
    makes progress, and goes on until its buffer is full, its steps are used or its cursor is done.
@@ -23,6 +28,10 @@ None.
 10. A group cursor shows one moment, whatever happens while I read it, or tells me to start over.
 11. No kernel call allocates, waits for a reader, or does more work as groups and readers multiply.
 12. Group readers never use up the tasks' history, nor task readers the groups'.
+13. A resize changes no task, no group's figures and no total, and leaves the other history and its
+    readers alone. It uses no entry, and doesn't count as an opening or a poll.
+14. After a resize, a cursor that needn't start over goes on from where it was, with the same
+    records in the same order.
 
 ## Other rules
 - A task snapshot's records come in no promised order. A task poll's come in the order of each
