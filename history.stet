@@ -29,13 +29,18 @@ type History<R: Row> {
   ring: List<Entry<R>>,
   end: Position = 0,
   newest_view: Position = 0,
+  // The entries before this were gone by the end of the last resize, even if there's room for them.
+  kept_from: Position = 0,
   ledger: ProofOnly<Ledger<R>>,
 } where ring.size.is_power_of_two()
 
 // Code can't compare ledgers, which only proofs keep.
 History<R: Row> is Equal {
   fn equals(self, other: History<R>) -> Bool {
-    @ring == other.ring and @end == other.end and @newest_view == other.newest_view
+    @ring == other.ring
+      and @end == other.end
+      and @newest_view == other.newest_view
+      and @kept_from == other.kept_from
   }
 }
 
@@ -50,8 +55,22 @@ fn History.new(size: HistorySize, slots: [Version<R>]) -> History<R> {
   }
 }
 
-// Whether everything that was saved from this position on is still in the ring.
-fn History.reaches(self, position: Position) -> Bool { position >= @end - @ring.size }
+// Moves the newest entries that fit to a new ring. They keep their positions, so every link and
+// cursor still means what it did.
+fn History.resize(edit self, size: HistorySize) {
+  if size == @ring.size { return }
+  kept_from = max(@kept_from, @end - min(@ring.size, size))
+  var ring = List.filled(size, @ring[0])
+  for position in kept_from..@end { ring[position & (size - 1)] = @at(position) }
+  @ring = ring
+  @kept_from = kept_from
+}
+
+// Whether everything that was saved from this position on is still in the ring. It's false of
+// `not_saved`.
+fn History.reaches(self, position: Position) -> Bool {
+  position >= @kept_from and position >= @end - @ring.size
+}
 
 fn History.at(self, position: Position) -> edit Entry<R> { @ring[position & (@ring.size - 1)] }
 
@@ -100,10 +119,8 @@ fn History.overwrite(edit self, edit slots: [Version<R>], slot: u32, status: R) 
 fn History.save(edit self, version: Version<R>, slot: u32) -> Position {
   position = @end
 
-  // If the slot's last entry has left the ring, its place now belongs to another.
-  if version.previous != not_saved and @reaches(version.previous) {
-    @at(version.previous).next = position
-  }
+  // If the slot's last entry has left the ring, its place may belong to another.
+  if @reaches(version.previous) { @at(version.previous).next = position }
 
   @at(position) = Entry { version, slot }
   @end = position.checked_add(1) else out_of_positions()

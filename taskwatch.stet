@@ -237,8 +237,8 @@ const never_used = Status {
   memory_bytes: 0,
 }
 
-// Allocates all the memory that the table will ever use. Unless it's given a size, the groups'
-// history is the smallest power of two that's at least twice `group_count`.
+// Allocates all the memory that the table will use until a history is resized. Unless it's given a
+// size, the groups' history is the smallest power of two that's at least twice `group_count`.
 pub fn TaskTable.new(
   max_tasks: MaxTasks,
   history_size: HistorySize,
@@ -265,6 +265,10 @@ pub fn TaskTable.new(
     vacant: List.filled_by(max_tasks, slot => u32(slot)),
   }
 }
+
+// Gives the tasks' history a new size. An open cursor carries on unless it's further behind than
+// that, or already had to start over. It allocates a new ring, and frees the old one.
+pub fn TaskTable.resize_history(edit self, size: HistorySize) { @task_rows.history.resize(size) }
 
 pub fn TaskTable.is_alive(self, task: Task) -> Bool {
   @task_rows.slots.get(task.slot) is some(slot)

@@ -1,0 +1,122 @@
+import taskwatch { Event, Record, TaskTable }
+import ./helpers { caught_up, ids, poll_all, read_rest, read_some }
+
+fn new_table(history_size: Int, group_history_size: Int? = none) -> TaskTable {
+  TaskTable.new(16, history_size, group_count: 4, group_history_size: group_history_size)
+}
+
+fn run_jobs(edit table: TaskTable, count: Int) {
+  for _ in 0..count {
+    job = table.spawn()
+    table.charge(job, 10)
+    table.exit(job)
+  }
+}
+
+fn summary(records: [Record]) -> List<(Event, u64, u64)> {
+  records.map(record => (record.event, record.status.id, record.cpu_delta_ns))
+}
+
+test "an open cursor can fall as far behind as a grown history's size, and no further" {
+  var table = new_table(4)
+  var cursor = caught_up(edit table), late = copy cursor
+  run_jobs(edit table, 4)
+  table.resize_history(16)
+  run_jobs(edit table, 12)
+  var busier = copy table
+  records = poll_all(edit table, edit cursor)
+  expect summary(records) == List.filled_by(16, i => (Event.born_and_exited, u64(i + 1), u64(10)))
+  expect cursor.totals.cpu_ns == 160
+
+  run_jobs(edit busier, 1)
+  expect busier.poll(edit late) fails :start_over
+}
+
+test "a snapshot goes on through a resize" {
+  var table = new_table(4)
+  tasks = List.filled_by(3, _ => table.spawn())
+  for index, task in tasks { table.charge(task, u64(10 * (index + 1))) }
+  var cursor = table.open()
+  first = read_some(table, edit cursor, 1)
+  for task in tasks { table.charge(task, 5) }
+  table.exit(tasks[2])
+  table.resize_history(8)
+  records = (first + read_rest(table, edit cursor)).sorted_by(record => record.status.id)
+  expect summary(records) == [(:listed, 1, 10), (:listed, 2, 20), (:listed, 3, 30)]
+  expect records.all(it => it.status.is_alive() and it.status.cpu_ns == it.cpu_delta_ns)
+  expect summary(poll_all(edit table, edit cursor))
+    == [(:changed, 1, 5), (:changed, 2, 5), (:exited, 3, 5)]
+}
+
+test "shrinking sets back just the cursors that are further behind than the new size" {
+  var table = new_table(16)
+  var a = caught_up(edit table)
+  run_jobs(edit table, 6)
+  var b = caught_up(edit table)
+  run_jobs(edit table, 4)
+  table.resize_history(4)
+  expect table.poll(edit a) fails :start_over
+  expect ids(poll_all(edit table, edit b)) == [7, 8, 9, 10]
+  expect b.totals.cpu_ns == 100
+}
+
+test "a poll goes on through a resize, even partway through one task's versions" {
+  var table = new_table(8)
+  task = table.spawn()
+  var cursor = caught_up(edit table)
+  for _ in 0..3 {
+    table.charge(task, 1)
+    _ = table.open()
+  }
+
+  _ = table.spawn()
+  table.poll(edit cursor)
+  first = read_some(table, edit cursor, 8, max_steps: 1)
+  table.resize_history(4)
+  expect summary(first + read_rest(table, edit cursor)) == [(:changed, 1, 3), (:born, 2, 0)]
+}
+
+test "a resize uses no entry, and doesn't count as an opening or a poll" {
+  var table = new_table(2)
+  task = table.spawn()
+  var cursor = caught_up(edit table)
+  for _ in 0..2 {
+    table.charge(task, 1)
+    table.resize_history(1)
+  }
+
+  table.charge(task, 1)
+  expect summary(poll_all(edit table, edit cursor)) == [(:changed, 1, 3)]
+}
+
+test "resizing to the present size changes nothing" {
+  var table = new_table(4)
+  run_jobs(edit table, each(0, 3, 9))
+  before = table
+  table.resize_history(4)
+  expect table == before
+}
+
+test "growing doesn't bring back a cursor whose entries were overwritten" {
+  var table = new_table(4)
+  var lost = caught_up(edit table)
+  run_jobs(edit table, 1)
+  var kept = caught_up(edit table)
+  run_jobs(edit table, 4)
+  if each(false, true) { expect table.poll(edit lost) fails :start_over }
+  table.resize_history(16)
+  if each(false, true) { table.resize_history(each(8, 32)) }
+  expect table.poll(edit lost) fails :start_over
+  expect read_some(table, edit lost, 1) fails :start_over
+  expect ids(poll_all(edit table, edit kept)) == [2, 3, 4, 5]
+}
+
+test "growing again doesn't bring back a cursor that a shrink left behind" {
+  var table = new_table(8)
+  tasks = List.filled_by(3, _ => table.spawn())
+  var cursor = table.open()
+  for task in tasks { table.charge(task, 1) }
+  table.resize_history(2)
+  table.resize_history(8)
+  expect read_some(table, edit cursor, 1) fails :start_over
+}
