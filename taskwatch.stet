@@ -270,6 +270,11 @@ pub fn TaskTable.new(
 // that, or already had to start over. It allocates a new ring, and frees the old one.
 pub fn TaskTable.resize_history(edit self, size: HistorySize) { @task_rows.history.resize(size) }
 
+// Does the same for the groups' history.
+pub fn TaskTable.resize_group_history(edit self, size: HistorySize) {
+  @groups.rows.history.resize(size)
+}
+
 pub fn TaskTable.is_alive(self, task: Task) -> Bool {
   @task_rows.slots.get(task.slot) is some(slot)
     and slot.status.id == task.id

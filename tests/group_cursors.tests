@@ -1,4 +1,4 @@
-import taskwatch { GroupCursor, GroupRecord, TaskTable, Totals, record_size }
+import taskwatch { GroupCursor, GroupRecord, Task, TaskTable, Totals, record_size }
 import ./helpers { caught_up, poll_all, read_some_groups }
 
 // A record as the ticket writes it: group, live tasks, exits, memory, time and unreported time.
@@ -185,4 +185,34 @@ test "a run of groups that are all zero takes a step for each" {
   }
 
   expect read_some_groups(table, edit cursor, 8, max_steps: 1).size == 1 and cursor.is_done()
+}
+
+fn charge_and_open_twice(edit table: TaskTable, task: Task) {
+  for _ in 0..2 {
+    table.charge(task, 1)
+    _ = table.open_groups()
+  }
+}
+
+test "resizing the groups' history helps their readers, and leaves the tasks' history alone" {
+  var table = TaskTable.new(16, 1, group_count: 4, group_history_size: 2)
+  task = table.spawn(group: 1)
+  var tasks = caught_up(edit table), groups = caught_up_on_groups(edit table)
+  charge_and_open_twice(edit table, task)
+  table.resize_group_history(4)
+  charge_and_open_twice(edit table, task)
+  expect poll_lines(edit table, edit groups) == [(1, 1, 0, 0, 4, 4)]
+  _ = table.spawn()
+  expect table.poll(edit tasks) fails :start_over
+}
+
+test "resizing the tasks' history leaves the groups' alone" {
+  var table = TaskTable.new(16, 4, group_count: 4, group_history_size: 2)
+  task = table.spawn(group: 1)
+  var groups = caught_up_on_groups(edit table), late = copy groups
+  table.resize_history(each(1, 16))
+  charge_and_open_twice(edit table, task)
+  expect poll_lines(edit table, edit groups) == [(1, 1, 0, 0, 2, 2)]
+  table.charge(task, 1)
+  expect table.poll(edit late) fails :start_over
 }

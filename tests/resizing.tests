@@ -1,3 +1,5 @@
+import sim
+import tasks { isolated }
 import taskwatch { Event, Record, TaskTable }
 import ./helpers { caught_up, ids, poll_all, read_rest, read_some }
 
@@ -94,6 +96,7 @@ test "resizing to the present size changes nothing" {
   run_jobs(edit table, each(0, 3, 9))
   before = table
   table.resize_history(4)
+  table.resize_group_history(8)
   expect table == before
 }
 
@@ -119,4 +122,26 @@ test "growing again doesn't bring back a cursor that a shrink left behind" {
   table.resize_history(2)
   table.resize_history(8)
   expect read_some(table, edit cursor, 1) fails :start_over
+}
+
+fn panics(work: concurrent fn()) -> Bool {
+  isolated(() => work()) catch report { return report.reason is :panic }
+  false
+}
+
+test "a size that isn't a power of two panics, as it does when a table is made" {
+  sim.allow_panics(4)
+  size = each(0, 12, -4, 16)
+  is_bad = size != 16
+  expect panics(() => { _ = new_table(size) }) == is_bad
+  expect panics(() => { _ = new_table(4, size) }) == is_bad
+  expect is_bad == panics(() => {
+    var table = new_table(4)
+    table.resize_history(size)
+  })
+
+  expect is_bad == panics(() => {
+    var table = new_table(4)
+    table.resize_group_history(size)
+  })
 }
