@@ -1,8 +1,8 @@
 // A kernel and its monitors on several cores, which share the table under a lock.
 import cores
 import taskwatch {
-  BadGroupRecord, BadRecord, Cursor, GroupCursor, GroupRecord, ReadError, Record, Refusal, Task,
-  TaskTable,
+  BadGroupRecord, BadRecord, Cursor, GroupCursor, GroupRecord, HistorySize, ReadError, Record,
+  Refusal, Task, TaskTable,
 }
 import ./helpers { read_some, read_some_groups }
 
@@ -17,6 +17,7 @@ locked port Kernel = SharedTable {
   open_groups,
   poll_groups,
   read_groups,
+  resize,
   cpu_ns,
 }
 
@@ -45,6 +46,11 @@ fn SharedTable.poll_groups(edit self, edit cursor: GroupCursor) fails ReadError 
 fn SharedTable.read_groups(self, edit cursor: GroupCursor) -> List<GroupRecord>
     fails ReadError | BadGroupRecord {
   read_some_groups(@table, edit cursor, 1)
+}
+
+fn SharedTable.resize(edit self, size: HistorySize) {
+  @table.resize_history(size)
+  @table.resize_group_history(size)
 }
 
 fn SharedTable.cpu_ns(self) -> u64 { @table.totals.cpu_ns }
@@ -136,5 +142,22 @@ test "accountants' bills add up while other cores move jobs between groups" {
     })
 
     expect Kernel.cpu_ns() == 42
+  }
+}
+
+test "readers of both kinds carry on while another core resizes the histories" {
+  // These jobs make 15 changes to tasks, and 18 to groups, so only the smallest history can fill.
+  smallest = each(1, 32)
+  with Kernel = SharedTable { table: TaskTable.new(2, 64, 2, 64) } {
+    simulate(only: [], () => {
+      _ = cores.map([0, 1, 2, 3], core => match core {
+        0 => run_moving_jobs()
+        1 => for size in [128, smallest, 64, smallest, 128] { Kernel.resize(size) }
+        2 => watch() catch :start_over { expect smallest == 1 }
+        else => watch_groups() catch :start_over { expect smallest == 1 }
+      })
+    })
+
+    expect Kernel.cpu_ns() == 21
   }
 }

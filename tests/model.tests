@@ -133,6 +133,9 @@ data World {
   group_readers: Map<Int, GroupReader> = Map(),
   group_restarts: Int = 0,
   group_records_read: Int = 0,
+  // The entries before these didn't fit in their history at some moment, so they're gone for good.
+  entries_gone: Int = 0,
+  group_entries_gone: Int = 0,
 }
 
 fn World.new(max_tasks: Int, history_size: Int, group_history_size: Int = 8) -> World {
@@ -152,6 +155,7 @@ type Change =
 type Group = Int where 0 <= it < group_count
 type ReaderId = Int where 0 <= it <= 2
 type Amount = Int where 1 <= it <= 6
+type Bits = Int where 0 <= it <= 6
 
 // A u8 picks a live task. To advance is to open a cursor, read it or poll it, whichever comes next.
 type Step =
@@ -162,6 +166,8 @@ type Step =
   | advance(ReaderId, Amount, Amount)
   | open_groups(ReaderId)
   | advance_groups(ReaderId, Amount, Amount)
+  | resize(Bits)
+  | resize_groups(Bits)
 
 fn World.take_step(edit self, step: Step) {
   match step {
@@ -172,6 +178,14 @@ fn World.take_step(edit self, step: Step) {
     :advance(id, room, max_steps) => @advance(id, room, max_steps)
     :open_groups(id) => @open_groups(id)
     :advance_groups(id, room, max_steps) => @advance_groups(id, room, max_steps)
+    :resize(bits) => {
+      @history_size = 1 << bits
+      @table.resize_history(@history_size)
+    }
+    :resize_groups(bits) => {
+      @group_history_size = 1 << bits
+      @table.resize_group_history(@group_history_size)
+    }
   }
 
   expect @table.totals == @model.totals()
@@ -179,6 +193,8 @@ fn World.take_step(edit self, step: Step) {
   for group in 0..group_count { expect @table.figures(group) == figures[group] }
   @model.use_group_entries(plain_group_changes(@figures, figures))
   @figures = figures
+  @entries_gone = max(@entries_gone, @model.entries_used - @history_size)
+  @group_entries_gone = max(@group_entries_gone, @model.group_entries_used - @group_history_size)
 }
 
 // Any refusal that isn't expected here fails the test, however far behind the readers are.
@@ -258,16 +274,16 @@ fn World.open(edit self, id: Int) {
 
 fn World.advance(edit self, id: Int, room: Int, max_steps: Int) {
   var reader = @readers.get(id) else return @open(id)
-  behind = @model.entries_used - reader.view.entries_used
+  view_at = reader.view.entries_used
   {
     if reader.cursor.is_done() { @poll(edit reader) } else { @read(edit reader, room, max_steps) }
   } catch :start_over {
-    expect @model.entries_used - reader.needs_from > @history_size
+    expect reader.needs_from < @entries_gone
     @restarts += 1
     return @open(id)
   }
 
-  expect behind <= @history_size
+  expect view_at >= @entries_gone
   expect reader.cursor.totals == reader.view.totals()
   if reader.cursor.is_done() {
     expect reader.owed == [] and reader.reported_ns == reader.view.charged_ns
@@ -334,7 +350,7 @@ fn World.open_groups(edit self, id: Int) {
 
 fn World.advance_groups(edit self, id: Int, room: Int, max_steps: Int) {
   var reader = @group_readers.get(id) else return @open_groups(id)
-  behind = @model.group_entries_used - reader.view.group_entries_used
+  view_at = reader.view.group_entries_used
   {
     if reader.cursor.is_done() {
       @poll_groups(edit reader)
@@ -342,12 +358,12 @@ fn World.advance_groups(edit self, id: Int, room: Int, max_steps: Int) {
       @read_groups(edit reader, room, max_steps)
     }
   } catch :start_over {
-    expect @model.group_entries_used - reader.needs_from > @group_history_size
+    expect reader.needs_from < @group_entries_gone
     @group_restarts += 1
     return @open_groups(id)
   }
 
-  expect behind <= @group_history_size
+  expect view_at >= @group_entries_gone
   expect reader.cursor.totals == reader.view.totals()
   if reader.cursor.is_done() {
     expect reader.owed == [] and reader.reported_ns == reader.view.group_ns
@@ -423,6 +439,14 @@ const small_group_steps: List<Step> = [
   :advance_groups(1, 6, 6),
 ]
 
+const small_resizing_steps: List<Step> = [
+  :spawn(0),
+  :change(0, :exit(0)),
+  :advance(0, 1, 1),
+  :resize(0),
+  :resize(2),
+]
+
 fn try_all(world: World, steps: [Step], depth: Int) {
   if depth == 0 {
     var settled = copy world
@@ -450,6 +474,14 @@ test "it agrees for every order of six steps on a task that moves" {
   world.take_step(:open_groups(0))
   world.take_step(:open_groups(1))
   try_all(world, small_group_steps, 6)
+}
+
+test "it agrees for every order of seven steps on a history that shrinks and grows" {
+  set_time_limit(120s)
+  var world = World.new(2, 2)
+  world.take_step(:spawn(0))
+  world.take_step(:open(0))
+  try_all(world, small_resizing_steps, 7)
 }
 
 // Reader 0 is quick, reader 1 is slower, and reader 2 often falls behind.
@@ -496,6 +528,22 @@ test "it agrees over long runs with readers of both kinds" {
   var world = World.new(each(3, 12), 16, each(2, 8)), rng = random.new(each(1, 2, 3))
   for _ in 0..3000 { world.take_step(random_step_with_groups(edit rng)) }
   world.settle()
+  expect world.group_restarts > 0 and world.group_records_read > 300
+}
+
+test "it agrees over long runs in which both histories are resized" {
+  set_time_limit(120s)
+  var world = World.new(each(3, 12), 16), rng = random.new(each(1, 2, 3))
+  for _ in 0..3000 {
+    world.take_step(match rng.below(20) {
+      0 => :resize(rng.below(7))
+      1 => :resize_groups(rng.below(7))
+      else => random_step_with_groups(edit rng)
+    })
+  }
+
+  world.settle()
+  expect world.restarts > 0 and world.records_read > 300
   expect world.group_restarts > 0 and world.group_records_read > 300
 }
 
