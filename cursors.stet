@@ -71,7 +71,7 @@ pub fn TaskTable.open(edit self) -> Cursor {
   claim terminates
   claim never allocates
   claim never panics
-  claim result.totals == @totals and @lag(result) == 0
+  claim result.totals == @totals and @lag(result) == 0 and not @has_lost(result)
   claim @owns(result) and result.tasks() == @tasks()
   claim is_snapshot(result.owed(), @tasks())
   claim @steps_left(result) <= @task_rows.slots.size
@@ -86,7 +86,7 @@ pub fn TaskTable.open_groups(edit self) -> GroupCursor {
   claim terminates
   claim never allocates
   claim never panics
-  claim result.totals == @totals and @lag(result) == 0
+  claim result.totals == @totals and @lag(result) == 0 and not @has_lost(result)
   claim @owns(result) and result.rows() == @all_figures()
   claim is_snapshot(result.owed(), @all_figures()) and are_by_number(result.owed())
   claim @steps_left(result) <= @all_figures().size
@@ -122,6 +122,7 @@ pub fn TaskTable.poll<R: Row>(edit self, edit cursor: CursorOn<R>) fails ReadErr
 
   claim if succeeds and (old self).owns(old cursor) {
     @owns(cursor)
+      and not @has_lost(cursor)
       and is_poll(cursor.owed(), (old cursor).rows(), cursor.rows())
       and are_in_order(cursor.owed(), first_changes((old cursor).now, cursor.now))
       and are_births_in_order(cursor.owed())
@@ -164,6 +165,7 @@ pub fn TaskTable.read<R: Row>(
   claim if fails { identical(cursor, old cursor) and buffer == old buffer }
   claim cursor.totals == (old cursor).totals and cursor.rows() == (old cursor).rows()
   claim @lag(cursor) <= @lag(old cursor)
+  claim @has_lost(cursor) == @has_lost(old cursor)
 
   // It gives the next of the records that are owed, and leaves the rest of the buffer alone.
   claim if succeeds { result % record_size == 0 and result <= buffer.size }

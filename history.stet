@@ -58,10 +58,28 @@ fn History.new(size: HistorySize, slots: [Version<R>]) -> History<R> {
 // Moves the newest entries that fit to a new ring. They keep their positions, so every link and
 // cursor still means what it did.
 fn History.resize(edit self, size: HistorySize) {
+  proved require @matches_ledger()
+
+  claim @matches_ledger() and @ring.size == size
+  claim identical(self, History { ..old self, ring: @ring, kept_from: @kept_from })
+  claim every position: Position {
+    @reaches(position) == ((old self).reaches(position) and @end - position <= size)
+  }
+
+  claim if size == old @ring.size { identical(self, old self) }
+
   if size == @ring.size { return }
   kept_from = max(@kept_from, @end - min(@ring.size, size))
   var ring = List.filled(size, @ring[0])
-  for position in kept_from..@end { ring[position & (size - 1)] = @at(position) }
+  for position in kept_from..@end {
+    invariant ring.size == size
+    invariant every at in kept_from..position {
+      ring[place(at, size)] == @ring[place(at, @ring.size)]
+    }
+
+    ring[position & (size - 1)] = @at(position)
+  }
+
   @ring = ring
   @kept_from = kept_from
 }
@@ -96,6 +114,7 @@ fn History.overwrite(edit self, edit slots: [Version<R>], slot: u32, status: R) 
   claim @ledger.homes == put((old @ledger).homes, status.number(), Int(slot))
   claim continues(@ledger, old @ledger, @newest_view)
   claim @ring.size == old @ring.size and @newest_view == old @newest_view
+  claim @kept_from == old @kept_from
   claim old @end <= @end <= old @end + 1
   claim if @ledger.rows == (old @ledger).rows { @end == old @end }
 
@@ -110,7 +129,7 @@ fn History.overwrite(edit self, edit slots: [Version<R>], slot: u32, status: R) 
 
     // Taking the two parts one at a time keeps the search short.
     prove has_no_row_twice(@ledger.changes, @newest_view)
-    prove ring_holds(@ring, @ledger.changes)
+    prove ring_holds(@ring, @ledger.changes, @kept_from)
   } else {
     @ledger = proof_only(@ledger.with_unsaved_change(slot, status))
   }

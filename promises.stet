@@ -39,11 +39,15 @@ pub spec fn TaskTable.history_size(self) -> Int { @task_rows.history.ring.size }
 
 pub spec fn TaskTable.group_history_size(self) -> Int { @groups.rows.history.ring.size }
 
-spec fn TaskTable.has_lost<R: Row>(self, cursor: CursorOn<R>) -> Bool {
+// An entry that the cursor may still need is gone. It's further behind than its history's size, or
+// was at the last resize.
+pub spec fn TaskTable.has_lost<R: Row>(self, cursor: CursorOn<R>) -> Bool {
   R.rows_in(self).has_lost(cursor)
 }
 
-spec fn Rows.has_lost(self, cursor: CursorOn<R>) -> Bool { @lag(cursor) > @history.ring.size }
+spec fn Rows.has_lost(self, cursor: CursorOn<R>) -> Bool {
+  @lag(cursor) > min(@history.ring.size, @history.end - @history.kept_from)
+}
 
 // The bytes are the first of the records that `earlier` owed, and this cursor owes the rest.
 pub spec fn CursorOn.has_given(self, earlier: CursorOn<R>, bytes: [u8]) -> Bool {

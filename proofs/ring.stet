@@ -6,14 +6,15 @@ part of taskwatch
 spec fn History.matches_ledger(self) -> Bool {
   @ledger.changes.size == @end
     and 0 <= @newest_view <= @end
-    and ring_holds(@ring, @ledger.changes)
+    and 0 <= @kept_from <= @end
+    and ring_holds(@ring, @ledger.changes, @kept_from)
     and has_no_row_twice(@ledger.changes, @newest_view)
 }
 
-spec fn ring_holds<R: Row>(ring: [Entry<R>], changes: [Change<R>]) -> Bool {
+spec fn ring_holds<R: Row>(ring: [Entry<R>], changes: [Change<R>], kept_from: Int) -> Bool {
   opaque
   ring.size > 0 and every at, change in changes {
-    if at >= changes.size - ring.size {
+    if at >= kept_from and at >= changes.size - ring.size {
       entry = ring[place(at, ring.size)]
       entry.slot == change.slot
         and entry.version == change.saved
