@@ -72,7 +72,6 @@ fn History.resize(edit self, size: HistorySize) {
   kept_from = max(@kept_from, @end - min(@ring.size, size))
   var ring = List.filled(size, @ring[0])
   for position in kept_from..@end {
-    invariant ring.size == size
     invariant every at in kept_from..position {
       ring[place(at, size)] == @ring[place(at, @ring.size)]
     }
