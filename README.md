@@ -55,6 +55,10 @@ accountant that bills by group. Build it with `stet build demo/main.stet -o tmp/
 | `read(edit cursor, edit buffer, max_steps)` | Pack the next records, and get their size in bytes. It takes at most `max_steps` steps, 1024 by default, so it can give 0 bytes before `cursor.is_done()`. |
 | `poll(edit cursor)` | Move a cursor that's done on to the present. A task cursor then has one record for each task that was `born`, `changed`, `exited` or `born_and_exited`. |
 
+| The operator calls | To |
+|-|-|
+| `resize_history(size)`, `resize_group_history(size)` | Give the tasks' history, or the groups', [a new size](#resizing-a-history). |
+
 A cursor is a plain value that the table knows nothing about. There can be any number, none has to
 be closed, and a copy reads the same records again. To share a table among cores, put it behind a
 lock, as tests/cores.tests does.
@@ -70,7 +74,8 @@ overwritten, its `read` and `poll` fail with `ReadError.start_over`. It should t
 knows, and `open` a new cursor, whose totals include the exits that it missed.
 
 Make `history_size` large enough for all the entries that are saved from a reader's `open` or `poll`
-until it has read its next poll. With less, that reader may have to start over every time.
+until it has read its next poll. With less, that reader may have to start over every time, until
+the history is [resized](#resizing-a-history).
 
 ## Groups
 `TaskTable.new(max_tasks, history_size, group_count, group_history_size)` makes a table with 1 to
@@ -114,6 +119,36 @@ faster group reader may.
 
 A program that doesn't mention groups behaves as it did before there were any. But `Status` has
 gained a field and `Refusal` a case, so a pattern or a `match` that lists them all needs one more.
+
+## Resizing a history
+Either history can be made larger or smaller at any time. As in `new`, a size that isn't a power of
+two panics, so check one that an operator typed with `HistorySize.of(size)`.
+
+```stet
+table.resize_history(262_144)
+table.resize_group_history(64)
+```
+
+Open cursors go on from where they were, even part way through a snapshot or a poll. From then on,
+one that's no more than the new size behind carries on, and one that's further behind starts over.
+But **growing can't bring back entries that are gone.** A cursor that had already fallen too far
+behind, or that a shrink left behind, still has to start over.
+
+A resize uses no entry, isn't an opening or a poll, and leaves the tasks, the figures, the totals
+and the other history alone. Resizing to the present size does nothing.
+
+Any other resize allocates a new ring, at 64 bytes an entry, copies the newest entries that fit, and
+frees the old ring. So it briefly needs room for both, and if the table is behind a lock, the kernel
+waits for it. With a million entries (2^20) in either history, test/resizing.stet measured:
+
+| A resize | Time |
+|-|-:|
+| From a million entries to two million | 35 ms |
+| From two million to a million | 22 ms |
+| From a million to one | 0.4 ms |
+| From one to a million | 12 ms |
+
+Growing took up to four times as long when the system was slow to supply fresh memory.
 
 ## Limits
 - **A kernel has one table, and never rewinds it.** A cursor or a `Task` isn't checked against its
@@ -179,17 +214,17 @@ test/groups.stet measured:
 
 ## What's proved
 **SPEC.md's promises** hold for a cursor that's used with the table it came from, with any buffer
-sizes and step limits, and whatever the kernel and other readers do between its reads.
+sizes and step limits, and whatever the kernel, the operator and other readers do between its reads.
 - A snapshot lists each task that was alive at its opening exactly once, as it was then, and no
   others.
 - A poll reports each task that differs from the cursor's last view exactly once, with the right
   event, status and time, and no others. They come in the order of each task's first entry in the
   history since that view, and a parent's birth comes before its child's.
 - The reported times, with the exits before the opening, add up to the kernel's own total.
-- A reader is told to start over exactly when more than `history_size` entries have been saved since
-  the place that it has reached. That's its opening for a snapshot, and the next entry to visit for
-  a poll. A call saves at most one entry, and none if it changes no task. A task gets at most one
-  between two views.
+- A reader is told to start over exactly when it is, or once was, further behind than the size that
+  the history had at that moment. That counts the entries saved since the place that it has reached,
+  which is its opening for a snapshot, and the next entry to visit for a poll. A call saves at most
+  one entry, and none if it changes no task. A task gets at most one between two views.
 
 **Groups,** on the same terms.
 - A group's live tasks, exits and memory always agree with the tasks. Its time changes only when a
@@ -208,7 +243,7 @@ sizes and step limits, and whatever the kernel and other readers do between its 
   its cursor is done, and leaves the rest of the buffer alone.
 - Each step gets past exactly one slot, entry or link, so it can neither skip a run nor stand still.
   A snapshot starts with at most `max_tasks` or `group_count` steps to go, and gains at most one for
-  each entry that's saved. A poll has at most twice its history's size.
+  each entry that's saved. A poll starts with at most twice its history's size, and gains none.
 - `open`, `open_groups`, `poll` and `read` always end, allocate nothing and change no task or group.
   A `read` that fails leaves its cursor and buffer as they were. A `poll` that fails leaves its
   cursor and the table as they were, so it uses up nobody's history.
@@ -220,6 +255,15 @@ sizes and step limits, and whatever the kernel and other readers do between its 
   was. Ids are never reused, and a parent is always older than its child.
 - The total processor time changes only by what's charged. It always equals the time of all the
   tasks that ever lived, and also the live tasks' time plus `exited_cpu_ns`.
+
+**A resize** of either history.
+- It gives that history the size that was asked for, and no other call changes the size. Resizing to
+  the present size changes nothing at all.
+- It changes no task, no group's figures and no total, and leaves the other history as it was. It
+  uses no entry, and doesn't count as an opening or a poll.
+- A cursor that's within the new size, and didn't already have to start over, gives the same records
+  in the same order, and needs no extra steps.
+- It always ends, and doesn't panic if its size is good and there's enough memory.
 
 **Records** have their fields at the offsets above, and read back as exactly what was packed, by
 `unpack`, `unpack_all` or `unpack_all_groups`. No bytes can make an `unpack` panic, and it refuses a
@@ -253,4 +297,9 @@ Each of these panics:
 The tests also compare the table with a plain version that copies everything for each view,
 including the order of a task poll's records: on generated steps, on every order of six or seven
 steps in a tiny table, and on long random runs. test/scale.stet fills one with four million tasks,
-and test/groups.stet spreads as many over 65,536 groups.
+and test/groups.stet spreads as many over 65,536 groups. test/resizing.stet resizes full histories
+of a million entries in the middle of a poll.
+
+A resize's time is only measured, and that shrinking gives memory back was measured by hand. The
+runtime may keep a freed ring for reuse. It kept one of 16 MiB, and gave those of 64 MiB straight
+back to the system.

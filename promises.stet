@@ -39,8 +39,8 @@ pub spec fn TaskTable.history_size(self) -> Int { @task_rows.history.ring.size }
 
 pub spec fn TaskTable.group_history_size(self) -> Int { @groups.rows.history.ring.size }
 
-// An entry that the cursor may still need is gone. It's further behind than its history's size, or
-// was at the last resize.
+// An entry that the cursor may still need is gone. It is, or once was, further behind than the size
+// that its history had at that moment.
 pub spec fn TaskTable.has_lost<R: Row>(self, cursor: CursorOn<R>) -> Bool {
   R.rows_in(self).has_lost(cursor)
 }
