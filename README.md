@@ -215,16 +215,18 @@ test/groups.stet measured:
 ## What's proved
 **SPEC.md's promises** hold for a cursor that's used with the table it came from, with any buffer
 sizes and step limits, and whatever the kernel, the operator and other readers do between its reads.
+A cursor's *view* is the table as it stood at its opening or its latest poll.
 - A snapshot lists each task that was alive at its opening exactly once, as it was then, and no
   others.
 - A poll reports each task that differs from the cursor's last view exactly once, with the right
-  event, status and time, and no others. They come in the order of each task's first entry in the
-  history since that view, and a parent's birth comes before its child's.
+  event, status and time, and no others. They come in the order in which they first used an entry
+  of history after that view, and a parent's birth comes before its child's.
 - The reported times, with the exits before the opening, add up to the kernel's own total.
 - A reader is told to start over exactly when it is, or once was, further behind than the size that
-  the history had at that moment. That counts the entries saved since the place that it has reached,
-  which is its opening for a snapshot, and the next entry to visit for a poll. A call saves at most
-  one entry, and none if it changes no task. A task gets at most one between two views.
+  the history had at that moment. It's behind by the entries that were saved since its view, plus
+  any that its poll has yet to get past.
+- A call saves at most one entry, and none if it changes no task. A task uses at most one until
+  **any** task cursor is next opened or polled, so it may use many between one reader's polls.
 
 **Groups,** on the same terms.
 - A group's live tasks, exits and memory always agree with the tasks. Its time changes only when a
@@ -234,11 +236,12 @@ sizes and step limits, and whatever the kernel, the operator and other readers d
   exactly once, and no others.
 - The times that a group cursor reports add up, from zero, to each group's time and to the total.
 - The rule for starting over is the one above, with the groups' history. A move saves at most two
-  entries there, any other call at most one, and none if it changes no figure. A group gets at most
-  one between two views.
+  entries there, any other call at most one, and none if it changes no figure. A group uses at most
+  one until any group cursor is next opened or polled.
 - Opening, polling and reading one kind of cursor uses up none of the other kind's history.
 
-**Reads,** of either kind of cursor.
+**Reads,** of either kind of cursor. Their work is proved to be bounded in steps. That a step takes
+constant time is [only tested](#whats-only-tested).
 - A read takes at most `max_steps` steps. It goes on until its buffer is full, its steps are used or
   its cursor is done, and leaves the rest of the buffer alone.
 - Each step gets past exactly one slot, entry or link, so it can neither skip a run nor stand still.
@@ -263,14 +266,16 @@ sizes and step limits, and whatever the kernel, the operator and other readers d
   uses no entry, and doesn't count as an opening or a poll.
 - A cursor that's within the new size, and didn't already have to start over, gives the same records
   in the same order, and needs no extra steps.
-- It always ends, and doesn't panic if its size is good and there's enough memory.
+- It always ends, and doesn't panic if its size is a power of two that fits in memory. One that
+  doesn't fit ends the program, and `HistorySize.of` doesn't check for that.
 
 **Records** have their fields at the offsets above, and read back as exactly what was packed, by
 `unpack`, `unpack_all` or `unpack_all_groups`. No bytes can make an `unpack` panic, and it refuses a
 wrong size, an unknown state or event, or a group's number above 65,535.
 
-**Panics.** `open`, `open_groups` and `poll` never panic, and nor does `read` with the table's own
-cursor. The kernel's calls panic only at the checks on the two counts below.
+**Panics,** given arguments that are [in range](#whats-checked-at-run-time). `open`, `open_groups`
+and `poll` never panic, and nor does `read` with the table's own cursor. The kernel's calls panic
+only where they check that the count of births, or of saved entries, still fits in 64 bits.
 
 The claims compare the table with a ledger of all that has happened, which only proofs keep
 (ledger.stet). promises.stet defines their words, proved.stet puts them together for a whole
