@@ -46,3 +46,37 @@ None of these breaks SPEC.md, README.md or NOTES.md, but each could hurt a user.
 
 The owner has already accepted README.md's "Limits". I tried two, and both are as it says: a rewound
 table silently lost a charge, and other readers' openings made a slow reader start over.
+
+## 2027-01-09, at d5dd6bf: no bug found
+This second review looked where the first didn't.
+
+### What I tried
+All of it ran in callers that got the package by `stet add`.
+- **Several cores.** Two kernel threads, two task monitors and two accountants shared a table under
+  a lock for a minute on four cores, with 240 million calls and 800,000 resizes. Each of the 117
+  million views that were finished matched totals that I kept apart from the table.
+- **Starting over part way through a poll, exactly.** A model in Python checked 8 million calls,
+  byte for byte. A reader that was just the history's size behind carried on all 5,386 times, and
+  one that was further behind always started over.
+- **What README.md says is only tested.** The same model checked which refusal each call gives, the
+  numbers for states and events, and that a lone group reader never starts over with the default
+  history. Given 5 million random buffers, `unpack_all` and `unpack_all_groups` refused just those
+  that were cut off or had a bad state, event or group.
+- **"The same answers as today, as fast."** 50 million random calls that use no groups and no resize
+  gave the same bytes and errors now, before resizing (fcc8a3b), before groups (e975021) and in a
+  `stet release` of the caller. test/scale.stet and test/groups.stet run no more instructions than
+  they did before resizing. Their times were too noisy here to show a small difference.
+- **A long life.** 4.3 billion jobs took ids and positions past 2^32, with resizes all along. Every
+  exit was reported once, in order, and the times added up.
+- **Misuse.** A caller can't forge a `Task`, write a total or move a cursor by hand. Sizes, counts
+  and step limits that are out of range panic, and so does `exited` given to `set_state`.
+- README.md's 52 bytes for a task and 64 for an entry, which are right, and values above 2^63 in a
+  library built for Python.
+
+### For the owner to decide
+I have nothing to add to the five points above. I tried two more of the "Limits" that the owner has
+accepted, and both are as README.md says:
+- After the table was made anew, an old cursor's poll succeeded with no records, though its total
+  went from 10 ns to 99. An old `Task` ended the new table's task 1.
+- After a burst of a million tasks, with 8 births between reads, a snapshot of the one task left
+  started over with 4,096 entries. Growing to 16,384 during the snapshot let it finish.
