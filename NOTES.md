@@ -1,11 +1,7 @@
 # Notes
 
 ## Open questions
-- **Should growing a history bring back a cursor that had already fallen out of it?** The ticket on
-  resizing says that a cursor that's within the new size carries on. But one that's 5 entries behind
-  in a history of 4 has lost an entry, and a resize to 16 can't get it back. Rule 4 outranks the
-  ticket, so that cursor starts over, whether or not it has been told yet. So does one that a
-  shrink left behind, even if the history grows again before its next read.
+None.
 
 ## Rules that must always hold
 1. A snapshot lists every task that was alive at its opening exactly once, as it was then, and no
