@@ -145,3 +145,23 @@ test "a size that isn't a power of two panics, as it does when a table is made" 
     table.resize_group_history(size)
   })
 }
+
+fn is_refused<E>(work: fn() fails E) -> Bool {
+  work() catch _ { return true }
+  false
+}
+
+test "a resize that's far too large is refused, and the kernel and its readers carry on" {
+  var table = new_table(16)
+  var cursor = caught_up(edit table)
+  run_jobs(edit table, 5)
+  for size in [1 << 40, 1 << 25] {
+    expect is_refused(() => table.resize_history(size))
+    expect is_refused(() => table.resize_group_history(size))
+  }
+
+  records = poll_all(edit table, edit cursor)
+  expect summary(records) == List.filled_by(5, i => (Event.born_and_exited, u64(i + 1), u64(10)))
+  expect cursor.totals.cpu_ns == 50
+  expect not is_refused(() => table.resize_history(1 << 24))
+}
