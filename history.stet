@@ -9,6 +9,9 @@ part of taskwatch
 // How many old versions the ring holds. A power of two keeps a division out of every change.
 pub type HistorySize = Size where it.is_power_of_two()
 
+// A ring of this many entries takes 1 GiB.
+pub const default_history_ceiling: HistorySize = 1 << 24
+
 // Counts the versions that were saved before some moment. A position names the entry that was saved
 // next, and also a view, which is the table as it stood at that moment. A view's version of a slot
 // is the first that was saved at or after its position, or the current one if there's no such

@@ -59,6 +59,8 @@ pub type TaskTable {
   vacant: List<u32>,
   last_id: TaskId = 0,
   pub readonly totals: Totals = Totals {},
+  // The most entries that either history may grow to.
+  pub readonly history_ceiling: HistorySize,
 }
   claim @tasks().size == @last_id and @task_rows.slots.size < 1 << 32
 
@@ -198,6 +200,13 @@ pub type TaskTable {
     @group_history_size() == (old self).group_history_size()
   }
 
+  // No call grows a history past the ceiling, or moves the ceiling.
+  claim every pub method {
+    @history_ceiling == old @history_ceiling
+      and @history_size() <= max((old self).history_size(), @history_ceiling)
+      and @group_history_size() <= max((old self).group_history_size(), @history_ceiling)
+  }
+
   // The table keeps its size, and no call uses more than one entry.
   claim every pub method {
     @task_rows.slots.size == old @task_rows.slots.size
@@ -257,15 +266,18 @@ const never_used = Status {
 
 // Allocates all the memory that the table will use until a history is resized. Unless it's given a
 // size, the groups' history is the smallest power of two that's at least twice `group_count`.
+// `history_ceiling` only limits resizing, so either history may start out larger.
 pub fn TaskTable.new(
   max_tasks: MaxTasks,
   history_size: HistorySize,
   group_count: GroupCount = 1,
   group_history_size: HistorySize? = none,
+  history_ceiling: HistorySize = default_history_ceiling,
 ) -> TaskTable {
   claim result.task_rows.slots.size == max_tasks
     and result.task_rows.history.ring.size == history_size
   claim result.totals == Totals {} and result.tasks() == []
+  claim result.history_ceiling == history_ceiling
   claim result.all_figures().size == group_count
   claim every figures in result.all_figures() { is_all_zero(figures) }
   claim if group_history_size is some(size) {
@@ -281,6 +293,7 @@ pub fn TaskTable.new(
       group_history_size else default_group_history_size(group_count),
     ),
     vacant: List.filled_by(max_tasks, slot => u32(slot)),
+    history_ceiling,
   }
 }
 

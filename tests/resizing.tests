@@ -130,11 +130,12 @@ fn panics(work: concurrent fn()) -> Bool {
 }
 
 test "a size that isn't a power of two panics, as it does when a table is made" {
-  sim.allow_panics(4)
+  sim.allow_panics(5)
   size = each(0, 12, -4, 16)
   is_bad = size != 16
   expect panics(() => { _ = new_table(size) }) == is_bad
   expect panics(() => { _ = new_table(4, size) }) == is_bad
+  expect panics(() => { _ = TaskTable.new(16, 4, history_ceiling: size) }) == is_bad
   expect is_bad == panics(() => {
     var table = new_table(4)
     table.resize_history(size)
