@@ -28,6 +28,8 @@ None.
     readers alone. It uses no entry, and doesn't count as an opening or a poll.
 14. After a resize, a cursor that needn't start over goes on from where it was, with the same
     records in the same order.
+15. No resize grows a history past the table's ceiling. One that would is refused, and changes and
+    allocates nothing. No other resize is refused.
 
 ## Other rules
 - A task snapshot's records come in no promised order. A task poll's come in the order of each

@@ -57,7 +57,7 @@ accountant that bills by group. Build it with `stet build demo/main.stet -o tmp/
 
 | The operator calls | To |
 |-|-|
-| `resize_history(size)`, `resize_group_history(size)` | Give the tasks' history, or the groups', [a new size](#resizing-a-history). |
+| `resize_history(size)`, `resize_group_history(size)` | Give the tasks' history, or the groups', [a new size](#resizing-a-history), unless that would grow it past the table's ceiling. |
 
 A cursor is a plain value that the table knows nothing about. There can be any number, none has to
 be closed, and a copy reads the same records again. To share a table among cores, put it behind a
@@ -122,11 +122,14 @@ gained a field and `Refusal` a case, so a pattern or a `match` that lists them a
 
 ## Resizing a history
 Either history can be made larger or smaller at any time. As in `new`, a size that isn't a power of
-two panics, so check one that an operator typed with `HistorySize.of(size)`.
+two panics, so check one that an operator typed with `HistorySize.of(size)`. A resize that would
+grow a history past the table's *ceiling* fails with `AboveCeiling`, and changes and allocates
+nothing. Catch that, or it passes up to `main` and ends the program like any other failure.
 
 ```stet
-table.resize_history(262_144)
-table.resize_group_history(64)
+var table = TaskTable.new(max_tasks: 1024, history_size: 4096, history_ceiling: 1 << 20)
+table.resize_history(262_144) catch e { Log.line("not resized: {e}") }
+table.resize_group_history(64) catch e { Log.line("not resized: {e}") }
 ```
 
 Open cursors go on from where they were, even part way through a snapshot or a poll. From then on,
@@ -149,6 +152,17 @@ waits for it. With a million entries (2^20) in either history, test/resizing.ste
 | From one to a million | 12 ms |
 
 Growing took up to four times as long when the system was slow to supply fresh memory.
+
+**Choosing a ceiling.** `history_ceiling` is a power of two, in entries, and is fixed when the table
+is made. The default is 2^24, which is 1 GiB. It applies to each history separately, and only to
+growing. So a table can be made with a larger history, which may keep its size or shrink, but can't
+then grow back.
+
+A table can't know how much memory is free, so **a resize within the ceiling still ends the program
+if the memory isn't there.** Both histories may reach the ceiling, and a resize briefly holds an old
+ring or a new one of up to half that size as well. So allow 160 bytes for each entry of the ceiling,
+which is 2.5 GiB for the default, and more if a history starts out above it. Choose the largest
+ceiling for which the kernel can always spare that much.
 
 ## Limits
 - **A kernel has one table, and never rewinds it.** A cursor or a `Task` isn't checked against its
@@ -260,14 +274,16 @@ constant time is [only tested](#whats-only-tested).
   tasks that ever lived, and also the live tasks' time plus `exited_cpu_ns`.
 
 **A resize** of either history.
-- It gives that history the size that was asked for, and no other call changes the size. Resizing to
-  the present size changes nothing at all.
+- No call grows a history past the ceiling, or changes the ceiling. A resize is refused exactly when
+  its size is above both the ceiling and that history's present size.
+- Otherwise it gives that history the size that was asked for, and no other call changes the size. A
+  refused resize, or one to the present size, changes nothing at all.
 - It changes no task, no group's figures and no total, and leaves the other history as it was. It
   uses no entry, and doesn't count as an opening or a poll.
 - A cursor that's within the new size, and didn't already have to start over, gives the same records
   in the same order, and needs no extra steps.
-- It always ends, and doesn't panic if its size is a power of two that fits in memory. One that
-  doesn't fit ends the program, and `HistorySize.of` doesn't check for that.
+- It always ends, and doesn't panic if its size is in range. The proofs don't cover running out of
+  memory, which ends the program.
 
 **Records** have their fields at the offsets above, and read back as exactly what was packed, by
 `unpack`, `unpack_all` or `unpack_all_groups`. No bytes can make an `unpack` panic, and it refuses a
@@ -285,8 +301,8 @@ snapshot and a whole poll, and proofs/ has the lemmas.
 Each of these panics:
 - A count of births or of saved entries that no longer fits in 64 bits, which would take centuries.
 - An argument that's out of range: a `max_tasks` outside 1 to 2^32 - 1, a `group_count` outside 1
-  to 65,536, a history's size that isn't a power of two, a `max_steps` below 1, `exited` given to
-  `set_state`, or a buffer for `pack` that isn't 48 bytes.
+  to 65,536, a history's size or ceiling that isn't a power of two, a `max_steps` below 1, `exited`
+  given to `set_state`, or a buffer for `pack` that isn't 48 bytes.
 
 ## What's only tested
 - That a step, an opening, a poll and the kernel's calls each take constant time, however many
@@ -294,6 +310,7 @@ Each of these panics:
   wouldn't notice a loop that moves nothing. test/bounded.stet times each call at its worst spots,
   in a small table and in a large one.
 - That a lone group reader never has to start over with the default history.
+- That a refused resize allocates nothing, and that the default ceiling is 2^24.
 - Which `Refusal` a refused call gives, and the numbers that stand for states and events.
 - That `unpack_all` and `unpack_all_groups` fail on a record that's cut off or damaged, and don't
   skip it.

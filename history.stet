@@ -12,6 +12,15 @@ pub type HistorySize = Size where it.is_power_of_two()
 // A ring of this many entries takes 1 GiB.
 pub const default_history_ceiling: HistorySize = 1 << 24
 
+// A resize would have grown a history past the table's ceiling, so it changed nothing.
+pub data AboveCeiling { ceiling: HistorySize }
+
+AboveCeiling is Shown {
+  fn text(self) -> Text {
+    "a history can't grow past history_ceiling, which is {@ceiling} entries"
+  }
+}
+
 // Counts the versions that were saved before some moment. A position names the entry that was saved
 // next, and also a view, which is the table as it stood at that moment. A view's version of a slot
 // is the first that was saved at or after its position, or the current one if there's no such
@@ -60,17 +69,20 @@ fn History.new(size: HistorySize, slots: [Version<R>]) -> History<R> {
 
 // Moves the newest entries that fit to a new ring. They keep their positions, so every link and
 // cursor still means what it did.
-fn History.resize(edit self, size: HistorySize) {
+fn History.resize(edit self, size: HistorySize, ceiling: HistorySize) fails AboveCeiling {
   proved require @matches_ledger()
 
-  claim @matches_ledger() and @ring.size == size
+  claim fails == (size > old @ring.size and size > ceiling)
+  claim @matches_ledger()
+  claim if succeeds { @ring.size == size }
   claim identical(self, History { ..old self, ring: @ring, kept_from: @kept_from })
   claim every position: Position {
-    @reaches(position) == ((old self).reaches(position) and @end - position <= size)
+    @reaches(position) == ((old self).reaches(position) and @end - position <= @ring.size)
   }
 
-  claim if size == old @ring.size { identical(self, old self) }
+  claim if fails or size == old @ring.size { identical(self, old self) }
 
+  if size > max(@ring.size, ceiling) { fail AboveCeiling { ceiling } }
   if size == @ring.size { return }
   kept_from = max(@kept_from, @end - min(@ring.size, size))
   var ring = List.filled(size, @ring[0])

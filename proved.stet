@@ -181,7 +181,7 @@ trait Monitored: Row {
   spec history_size(table: TaskTable) -> Int
   spec entries_per_call() -> Int
 
-  // The size that the call gives this kind's history, if it resizes it.
+  // The size that the call asks for, if it's a resize of this kind's history.
   spec new_size(call: Call) -> Int?
 }
 
@@ -281,6 +281,13 @@ fn read_once<R: Monitored>(
   R.unpack_all(buffer[..size])
 }
 
+// The size that this kind's history has once the call has been made, or refused.
+spec fn size_after<R: Monitored>(table: TaskTable, call: Call) -> Int {
+  present = R.history_size(table)
+  size = R.new_size(call) else present
+  if size <= max(present, table.history_ceiling) { size } else { present }
+}
+
 fn make_call(edit table: TaskTable, call: Call) {
   claim every cursor: Cursor {
     if (old table).owns(cursor) {
@@ -300,8 +307,8 @@ fn make_call(edit table: TaskTable, call: Call) {
     }
   }
 
-  claim table.history_size() == (Status.new_size(call) else (old table).history_size())
-  claim table.group_history_size() == (Figures.new_size(call) else (old table).group_history_size())
+  claim table.history_size() == size_after<Status>(old table, call)
+  claim table.group_history_size() == size_after<Figures>(old table, call)
 
   {
     match call {

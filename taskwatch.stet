@@ -298,26 +298,29 @@ pub fn TaskTable.new(
 }
 
 // Gives the tasks' history a new size. An open cursor carries on unless it's further behind than
-// that, or already had to start over. It allocates a new ring, and frees the old one.
-pub fn TaskTable.resize_history(edit self, size: HistorySize) {
+// that, or already had to start over. It allocates a new ring, and frees the old one. It refuses
+// to grow the history past `history_ceiling`.
+pub fn TaskTable.resize_history(edit self, size: HistorySize) fails AboveCeiling {
   claim terminates
   claim never panics
-  claim @history_size() == size
+  claim succeeds == (size <= (old self).history_size() or size <= @history_ceiling)
+  claim if succeeds { @history_size() == size }
   claim identical(self, TaskTable { ..old self, task_rows: @task_rows })
-  claim if size == (old self).history_size() { identical(self, old self) }
+  claim if fails or size == (old self).history_size() { identical(self, old self) }
 
-  @task_rows.history.resize(size)
+  @task_rows.history.resize(size, @history_ceiling)
 }
 
 // Does the same for the groups' history.
-pub fn TaskTable.resize_group_history(edit self, size: HistorySize) {
+pub fn TaskTable.resize_group_history(edit self, size: HistorySize) fails AboveCeiling {
   claim terminates
   claim never panics
-  claim @group_history_size() == size
+  claim succeeds == (size <= (old self).group_history_size() or size <= @history_ceiling)
+  claim if succeeds { @group_history_size() == size }
   claim identical(self, TaskTable { ..old self, groups: @groups })
-  claim if size == (old self).group_history_size() { identical(self, old self) }
+  claim if fails or size == (old self).group_history_size() { identical(self, old self) }
 
-  @groups.rows.history.resize(size)
+  @groups.rows.history.resize(size, @history_ceiling)
 }
 
 pub fn TaskTable.is_alive(self, task: Task) -> Bool {

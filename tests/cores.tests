@@ -1,8 +1,8 @@
 // A kernel and its monitors on several cores, which share the table under a lock.
 import cores
 import taskwatch {
-  BadGroupRecord, BadRecord, Cursor, GroupCursor, GroupRecord, HistorySize, ReadError, Record,
-  Refusal, Task, TaskTable,
+  AboveCeiling, BadGroupRecord, BadRecord, Cursor, GroupCursor, GroupRecord, HistorySize, ReadError,
+  Record, Refusal, Task, TaskTable,
 }
 import ./helpers { read_some, read_some_groups }
 
@@ -48,7 +48,7 @@ fn SharedTable.read_groups(self, edit cursor: GroupCursor) -> List<GroupRecord>
   read_some_groups(@table, edit cursor, 1)
 }
 
-fn SharedTable.resize(edit self, size: HistorySize) {
+fn SharedTable.resize(edit self, size: HistorySize) fails AboveCeiling {
   @table.resize_history(size)
   @table.resize_group_history(size)
 }

@@ -1,6 +1,6 @@
 import sim
 import tasks { isolated }
-import taskwatch { Event, Record, TaskTable }
+import taskwatch { AboveCeiling, Event, Record, TaskTable }
 import ./helpers { caught_up, ids, poll_all, read_rest, read_some }
 
 fn new_table(history_size: Int, group_history_size: Int? = none) -> TaskTable {
@@ -147,22 +147,62 @@ test "a size that isn't a power of two panics, as it does when a table is made" 
   })
 }
 
-fn is_refused<E>(work: fn() fails E) -> Bool {
-  work() catch _ { return true }
-  false
-}
-
 test "a resize that's far too large is refused, and the kernel and its readers carry on" {
   var table = new_table(16)
   var cursor = caught_up(edit table)
   run_jobs(edit table, 5)
   for size in [1 << 40, 1 << 25] {
-    expect is_refused(() => table.resize_history(size))
-    expect is_refused(() => table.resize_group_history(size))
+    expect table.resize_history(size) fails AboveCeiling { ceiling: 16_777_216 }
+    expect table.resize_group_history(size) fails AboveCeiling { ceiling: 16_777_216 }
   }
 
   records = poll_all(edit table, edit cursor)
   expect summary(records) == List.filled_by(5, i => (Event.born_and_exited, u64(i + 1), u64(10)))
   expect cursor.totals.cpu_ns == 50
-  expect not is_refused(() => table.resize_history(1 << 24))
+  expect table.resize_history(1 << 24) succeeds
+}
+
+test "a history can grow to the ceiling, and keeps that size when more is refused" {
+  var table = TaskTable.new(16, 4, group_count: 4, history_ceiling: 8)
+  table.resize_history(8)
+  expect table.resize_history(16) fails AboveCeiling { ceiling: 8 }
+  var cursor = caught_up(edit table), late = copy cursor
+  run_jobs(edit table, 8)
+  var busier = copy table
+  expect ids(poll_all(edit table, edit cursor)) == [1, 2, 3, 4, 5, 6, 7, 8]
+
+  run_jobs(edit busier, 1)
+  expect busier.poll(edit late) fails :start_over
+}
+
+test "a history that's above the ceiling may stay or shrink, and each history counts by itself" {
+  var table = TaskTable.new(16, 64, group_count: 4, history_ceiling: 8)
+  expect table.resize_history(64) succeeds
+  expect table.resize_history(128) fails AboveCeiling { ceiling: 8 }
+  expect table.resize_history(32) succeeds
+  expect table.resize_history(64) fails AboveCeiling { ceiling: 8 }
+  expect table.resize_group_history(16) fails AboveCeiling { ceiling: 8 }
+  expect table.resize_group_history(4) succeeds
+  expect table.resize_group_history(8) succeeds
+}
+
+test "a refused resize changes nothing and allocates nothing" {
+  var table = TaskTable.new(16, 4, group_count: 4, history_ceiling: 8)
+  run_jobs(edit table, 5)
+  before = table
+  size = 1 << each(4..57)
+
+  // An `expect` allocates, so the refusals are counted instead.
+  var refusals = 0
+  allocated = sim.bytes_allocated(() => {
+    table.resize_history(size) catch _ { refusals += 1 }
+    table.resize_group_history(size) catch _ { refusals += 1 }
+  })
+
+  expect refusals == 2 and allocated == 0 and table == before
+}
+
+test "a refusal names the option that set the limit" {
+  expect "{AboveCeiling { ceiling: 8 }}"
+    == "a history can't grow past history_ceiling, which is 8 entries"
 }
