@@ -190,7 +190,7 @@ test "a refused resize changes nothing and allocates nothing" {
   var table = TaskTable.new(16, 4, group_count: 4, history_ceiling: 8)
   run_jobs(edit table, 5)
   before = table
-  size = 1 << each(4..57)
+  size = 1 << each(4..63)
 
   // An `expect` allocates, so the refusals are counted instead.
   var refusals = 0
