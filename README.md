@@ -282,8 +282,8 @@ constant time is [only tested](#whats-only-tested).
   uses no entry, and doesn't count as an opening or a poll.
 - A cursor that's within the new size, and didn't already have to start over, gives the same records
   in the same order, and needs no extra steps.
-- It always ends, and doesn't panic if its size is in range. The proofs don't cover running out of
-  memory, which ends the program.
+- It always ends, and doesn't panic if its size is a power of two, however large. The proofs don't
+  cover running out of memory, which ends the program.
 
 **Records** have their fields at the offsets above, and read back as exactly what was packed, by
 `unpack`, `unpack_all` or `unpack_all_groups`. No bytes can make an `unpack` panic, and it refuses a

@@ -9,6 +9,10 @@ part of taskwatch
 // How many old versions the ring holds. A power of two keeps a division out of every change.
 pub type HistorySize = Size where it.is_power_of_two()
 
+// What a resize may ask for. One that's too large even for a HistorySize is refused like any other
+// that's past the ceiling, and doesn't panic.
+pub type RequestedSize = Int where it.is_power_of_two()
+
 // A ring of this many entries takes 1 GiB.
 pub const default_history_ceiling: HistorySize = 1 << 24
 
@@ -69,7 +73,7 @@ fn History.new(size: HistorySize, slots: [Version<R>]) -> History<R> {
 
 // Moves the newest entries that fit to a new ring. They keep their positions, so every link and
 // cursor still means what it did.
-fn History.resize(edit self, size: HistorySize, ceiling: HistorySize) fails AboveCeiling {
+fn History.resize(edit self, size: RequestedSize, ceiling: HistorySize) fails AboveCeiling {
   proved require @matches_ledger()
 
   claim fails == (size > old @ring.size and size > ceiling)

@@ -1,7 +1,7 @@
 // Laws about several calls. This file is only here for its proofs, and users can't import it.
 import ./taskwatch {
-  BadGroupRecord, BadRecord, Cursor, CursorOn, Figures, GroupCursor, GroupRecord, HistorySize,
-  LiveState, MaxSteps, Record, Row, Status, Task, TaskTable, are_by_number, billed_ns, is_poll,
+  BadGroupRecord, BadRecord, Cursor, CursorOn, Figures, GroupCursor, GroupRecord, LiveState,
+  MaxSteps, Record, RequestedSize, Row, Status, Task, TaskTable, are_by_number, billed_ns, is_poll,
   is_snapshot, poll_bills_each_group, record_size, reported_ns, snapshot_bills_each_group,
   unpack_all, unpack_all_groups,
 }
@@ -36,8 +36,8 @@ pub type Call =
   | poll(Cursor)
   | open_groups
   | poll_groups(GroupCursor)
-  | resize_history(HistorySize)
-  | resize_group_history(HistorySize)
+  | resize_history(RequestedSize)
+  | resize_group_history(RequestedSize)
 
 // One read by our monitor, and all that happens before it.
 pub data Turn { calls: List<Call>, room: Room, max_steps: MaxSteps }

@@ -300,7 +300,7 @@ pub fn TaskTable.new(
 // Gives the tasks' history a new size. An open cursor carries on unless it's further behind than
 // that, or already had to start over. It allocates a new ring, and frees the old one. It refuses
 // to grow the history past `history_ceiling`.
-pub fn TaskTable.resize_history(edit self, size: HistorySize) fails AboveCeiling {
+pub fn TaskTable.resize_history(edit self, size: RequestedSize) fails AboveCeiling {
   claim terminates
   claim never panics
   claim succeeds == (size <= (old self).history_size() or size <= @history_ceiling)
@@ -312,7 +312,7 @@ pub fn TaskTable.resize_history(edit self, size: HistorySize) fails AboveCeiling
 }
 
 // Does the same for the groups' history.
-pub fn TaskTable.resize_group_history(edit self, size: HistorySize) fails AboveCeiling {
+pub fn TaskTable.resize_group_history(edit self, size: RequestedSize) fails AboveCeiling {
   claim terminates
   claim never panics
   claim succeeds == (size <= (old self).group_history_size() or size <= @history_ceiling)
