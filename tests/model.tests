@@ -2,8 +2,8 @@
 // for each view.
 import random
 import taskwatch {
-  Cursor, Event, Figures, GroupCursor, GroupRecord, LiveState, Record, Status, Task, TaskTable,
-  Totals,
+  AboveCeiling, Cursor, Event, Figures, GroupCursor, GroupRecord, LiveState, Record, Status, Task,
+  TaskTable, Totals,
 }
 import ./helpers { read_some, read_some_groups }
 
@@ -124,6 +124,7 @@ data World {
   max_tasks: Int,
   history_size: Int,
   group_history_size: Int,
+  ceiling: Int,
   model: Model = Model {},
   figures: List<Figures> = Model {}.figures(),
   live: List<Task> = [],
@@ -133,14 +134,20 @@ data World {
   group_readers: Map<Int, GroupReader> = Map(),
   group_restarts: Int = 0,
   group_records_read: Int = 0,
+  resizes_refused: Int = 0,
   // The entries before these didn't fit in their history at some moment, so they're gone for good.
   entries_gone: Int = 0,
   group_entries_gone: Int = 0,
 }
 
-fn World.new(max_tasks: Int, history_size: Int, group_history_size: Int = 8) -> World {
-  table = TaskTable.new(max_tasks, history_size, group_count, group_history_size)
-  World { table, max_tasks, history_size, group_history_size }
+fn World.new(
+  max_tasks: Int,
+  history_size: Int,
+  group_history_size: Int = 8,
+  ceiling: Int = 64,
+) -> World {
+  table = TaskTable.new(max_tasks, history_size, group_count, group_history_size, ceiling)
+  World { table, max_tasks, history_size, group_history_size, ceiling }
 }
 
 type Change =
@@ -178,14 +185,8 @@ fn World.take_step(edit self, step: Step) {
     :advance(id, room, max_steps) => @advance(id, room, max_steps)
     :open_groups(id) => @open_groups(id)
     :advance_groups(id, room, max_steps) => @advance_groups(id, room, max_steps)
-    :resize(bits) => {
-      @history_size = 1 << bits
-      @table.resize_history(@history_size)
-    }
-    :resize_groups(bits) => {
-      @group_history_size = 1 << bits
-      @table.resize_group_history(@group_history_size)
-    }
+    :resize(bits) => @resize(1 << bits)
+    :resize_groups(bits) => @resize_groups(1 << bits)
   }
 
   expect @table.totals == @model.totals()
@@ -195,6 +196,26 @@ fn World.take_step(edit self, step: Step) {
   @figures = figures
   @entries_gone = max(@entries_gone, @model.entries_used - @history_size)
   @group_entries_gone = max(@group_entries_gone, @model.group_entries_used - @group_history_size)
+}
+
+fn World.resize(edit self, size: Int) {
+  if size > @history_size and size > @ceiling {
+    expect @table.resize_history(size) fails AboveCeiling { .. }
+    @resizes_refused += 1
+  } else {
+    @table.resize_history(size)
+    @history_size = size
+  }
+}
+
+fn World.resize_groups(edit self, size: Int) {
+  if size > @group_history_size and size > @ceiling {
+    expect @table.resize_group_history(size) fails AboveCeiling { .. }
+    @resizes_refused += 1
+  } else {
+    @table.resize_group_history(size)
+    @group_history_size = size
+  }
 }
 
 // Any refusal that isn't expected here fails the test, however far behind the readers are.
@@ -417,8 +438,9 @@ test "the table agrees with the plain version" (
   max_tasks: Amount,
   bits: Amount,
   group_bits: Amount,
+  ceiling_bits: Bits,
 ) {
-  var world = World.new(max_tasks, 1 << (bits - 1), 1 << (group_bits - 1))
+  var world = World.new(max_tasks, 1 << (bits - 1), 1 << (group_bits - 1), 1 << ceiling_bits)
   for step in steps { world.take_step(step) }
   world.settle()
 }
@@ -533,7 +555,7 @@ test "it agrees over long runs with readers of both kinds" {
 
 test "it agrees over long runs in which both histories are resized" {
   set_time_limit(120s)
-  var world = World.new(each(3, 12), 16), rng = random.new(each(1, 2, 3))
+  var world = World.new(each(3, 12), 16, ceiling: each(8, 64)), rng = random.new(each(1, 2, 3))
   for _ in 0..3000 {
     world.take_step(match rng.below(20) {
       0 => :resize(rng.below(7))
@@ -545,6 +567,7 @@ test "it agrees over long runs in which both histories are resized" {
   world.settle()
   expect world.restarts > 0 and world.records_read > 300
   expect world.group_restarts > 0 and world.group_records_read > 300
+  expect (world.resizes_refused > 0) == (world.ceiling == 8)
 }
 
 test "with the default history, a lone group reader never starts over, however slow it is" {
