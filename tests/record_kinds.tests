@@ -1,0 +1,81 @@
+// Both kinds of record are read as plain bytes, so neither may pass for the other.
+import codec
+import taskwatch {
+  BadGroupRecord, BadRecord, Figures, GroupCursor, GroupRecord, Record, TaskTable, record_size,
+  unpack_all, unpack_all_groups,
+}
+
+fn new_table() -> TaskTable { TaskTable.new(16, 16, group_count: 4) }
+
+fn read_bytes(table: TaskTable, edit cursor: GroupCursor) -> List<u8> {
+  var buffer = [u8(0); 4 * record_size]
+  size = table.read(edit cursor, edit buffer)
+  expect cursor.is_done()
+  copy buffer[..size]
+}
+
+fn task_snapshot() -> List<u8> {
+  var table = new_table()
+  table.charge(table.spawn(memory_bytes: 4096), 10)
+  var cursor = table.open(), buffer = [u8(0); 4 * record_size]
+  size = table.read(edit cursor, edit buffer)
+  copy buffer[..size]
+}
+
+fn group_snapshot() -> List<u8> {
+  var table = new_table()
+  table.charge(table.spawn(memory_bytes: 4096, group: 1), 1_104_000_000_000)
+  var cursor = table.open_groups()
+  read_bytes(table, edit cursor)
+}
+
+test "a task's record is refused as a group's" {
+  bytes = task_snapshot()
+  expect bytes.chunks(8).map(word => codec.hex(word)) == [
+    "0100000000000000",
+    "0000000000000000",
+    "0a00000000000000",
+    "0a00000000000000",
+    "0010000000000000",
+    "0000000001010000",
+  ]
+
+  expect Record.unpack(bytes).status.cpu_ns == 10
+  expect GroupRecord.unpack(bytes) fails BadGroupRecord {}
+  expect unpack_all_groups(bytes) fails BadGroupRecord {}
+}
+
+test "a group's record is refused as a task's" {
+  bytes = group_snapshot()
+  expect GroupRecord.unpack(bytes) == GroupRecord {
+    figures: Figures { group: 1, alive: 1, memory_bytes: 4096, cpu_ns: 1_104_000_000_000 },
+    cpu_delta_ns: 1_104_000_000_000,
+  }
+
+  expect Record.unpack(bytes) fails BadRecord {}
+  expect unpack_all(bytes) fails BadRecord {}
+}
+
+test "a run that has both kinds is refused as either" {
+  bytes = group_snapshot() + task_snapshot()
+  expect unpack_all(bytes) fails BadRecord {}
+  expect unpack_all_groups(bytes) fails BadGroupRecord {}
+}
+
+test "a group that's all zero has a record, but a buffer that was never filled has none" {
+  var table = new_table()
+  task = table.spawn()
+  var cursor = table.open_groups()
+  _ = read_bytes(table, edit cursor)
+  table.set_group(task, 1)
+  table.poll(edit cursor)
+  records = unpack_all_groups(read_bytes(table, edit cursor)).sorted_by(it => it.figures.group)
+  expect records == [
+    GroupRecord { figures: Figures { group: 0 }, cpu_delta_ns: 0 },
+    GroupRecord { figures: Figures { group: 1, alive: 1 }, cpu_delta_ns: 0 },
+  ]
+
+  unfilled = [u8(0); record_size]
+  expect Record.unpack(unfilled) fails BadRecord {}
+  expect GroupRecord.unpack(unfilled) fails BadGroupRecord {}
+}
