@@ -23,6 +23,16 @@ pub fn pack_then_unpack_group(record: GroupRecord, edit buffer: [u8]) -> GroupRe
   GroupRecord.unpack(buffer)
 }
 
+// No bytes unpack as both a task's record and a group's, whoever wrote them.
+pub proof fn no_record_is_of_both_kinds(bytes: [u8]) {
+  claim not (Record.unpack(bytes) returns _ and GroupRecord.unpack(bytes) returns _)
+}
+
+// Nor as a run of each, unless there are no records in it.
+pub proof fn no_run_is_of_both_kinds(bytes: [u8]) {
+  claim if unpack_all(bytes) returns _ and unpack_all_groups(bytes) returns _ { bytes.is_empty() }
+}
+
 // Anything that the kernel, the operator or another reader can do to a table.
 pub type Call =
   | spawn(Task?, u64, Int?)
