@@ -15,7 +15,8 @@ None.
 5. No task is delayed or refused because of a reader.
 6. One read does a bounded amount of work, however large the table and the history are. It always
    makes progress, and goes on until its buffer is full, its steps are used or its cursor is done.
-7. A packed record reads back as exactly what was packed.
+7. A packed record reads back as exactly what was packed, and no bytes unpack as both a task's
+   record and a group's.
 8. A kernel's call changes only its own task and the figures of that task's groups, and only as it
    was asked to. A call that's refused, the kernel's or a reader's, changes nothing.
 9. Every nanosecond belongs for good to the group that it was charged in. The times that a group
@@ -51,5 +52,5 @@ None.
 - A move to the group that a task is already in succeeds, and uses neither history.
 - A group's memory counts as it's shown. A change that leaves it at 2^64 - 1 uses no history, and
   isn't reported.
-- A poll reports a group whose figures have gone back to all zero, so 48 zero bytes are a group's
-  record. Unpacking one refuses only a wrong size, or a group number above 65,535.
+- A poll reports a group whose figures have gone back to all zero.
+- A read that gives 0 bytes unpacks as an empty run of either kind, since it holds no record.

@@ -196,9 +196,20 @@ allocating. It ignores a live task's exit code.
 | 45 | u8 | event: 1 listed, 2 born, 3 changed, 4 exited, 5 born and exited |
 | 46 | u16 | group |
 
-A group's record is 48 bytes too, and `GroupRecord.unpack` reads one. It's six little-endian u64s:
-group, live tasks, exits, memory, processor time, and the part of that time that this cursor hadn't
-reported yet.
+A group's record is 48 bytes too, and `GroupRecord.unpack` reads one.
+
+| Offset | Type | Field |
+|-:|-|-|
+| 0 | u64 | live tasks |
+| 8 | u64 | exits |
+| 16 | u64 | memory, in bytes |
+| 24 | u64 | processor time, in ns |
+| 32 | u64 | the part of that time that this cursor hadn't reported yet |
+| 40 | 6 bytes | each 255 |
+| 46 | u16 | group |
+
+No state or event is 0 or 255, so each `unpack` refuses the other kind's record, and both refuse 48
+zero bytes.
 
 ## Speed
 `new` allocates 52 bytes for each task and 64 for each entry of history. With four million tasks on
@@ -287,7 +298,9 @@ constant time is [only tested](#whats-only-tested).
 
 **Records** have their fields at the offsets above, and read back as exactly what was packed, by
 `unpack`, `unpack_all` or `unpack_all_groups`. No bytes can make an `unpack` panic, and it refuses a
-wrong size, an unknown state or event, or a group's number above 65,535.
+wrong size, a task's unknown state or event, or anything but 255 in a group's bytes 40 to 45. A run
+is refused if any record in it would be, or is cut off. No bytes unpack as both a task's record and
+a group's, or as a run of each, unless the run is empty.
 
 **Panics,** given arguments that are [in range](#whats-checked-at-run-time). `open`, `open_groups`
 and `poll` never panic, and nor does `read` with the table's own cursor. The kernel's calls panic
@@ -312,8 +325,6 @@ Each of these panics:
 - That a lone group reader never has to start over with the default history.
 - That a refused resize allocates nothing, and that the default ceiling is 2^24.
 - Which `Refusal` a refused call gives, and the numbers that stand for states and events.
-- That `unpack_all` and `unpack_all_groups` fail on a record that's cut off or damaged, and don't
-  skip it.
 - Sharing a table among cores, under a lock. The proofs take the calls to be made one at a time.
 
 The tests also compare the table with a plain version that copies everything for each view,

@@ -17,13 +17,17 @@ pub data Figures {
 // `cpu_delta_ns` is the part of the group's processor time that its cursor hadn't reported yet.
 pub data GroupRecord { figures: Figures, cpu_delta_ns: u64 }
 
-// Where each number starts in a packed group record, which is `record_size` bytes too.
-const figures_group_at = 0
-const figures_alive_at = 8
-const figures_exits_at = 16
-const figures_memory_at = 24
-const figures_cpu_at = 32
-const figures_cpu_delta_at = 40
+// Where each field starts in a packed group record. It's `record_size` bytes too.
+const figures_alive_at = 0
+const figures_exits_at = 8
+const figures_memory_at = 16
+const figures_cpu_at = 24
+const figures_cpu_delta_at = 32
+const marked_group_at = 40
+
+// Six bytes of 255, which come before the group's number and are read and written with it as one
+// word. They cover a task record's state and event, so one kind can't pass for the other.
+const group_mark: u64 = (1 << 48) - 1
 
 // The bytes weren't written by `GroupRecord.pack`.
 pub data BadGroupRecord {}
@@ -37,12 +41,12 @@ pub fn GroupRecord.pack(self, edit out: [u8]) {
   require out.size == record_size
   claim is_packed_group(self, out)
 
-  out.store_le64(figures_group_at, @figures.group)
   out.store_le64(figures_alive_at, @figures.alive)
   out.store_le64(figures_exits_at, @figures.exits)
   out.store_le64(figures_memory_at, @figures.memory_bytes)
   out.store_le64(figures_cpu_at, @figures.cpu_ns)
   out.store_le64(figures_cpu_delta_at, @cpu_delta_ns)
+  out.store_le64(marked_group_at, (u64(@figures.group) << 48) | group_mark)
 }
 
 // Reads one record, which has to be all of `bytes`.
@@ -56,9 +60,11 @@ pub fn GroupRecord.unpack(bytes: [u8]) -> GroupRecord fails BadGroupRecord {
   claim if succeeds { is_packed_group(result, bytes) }
 
   if bytes.size != record_size { fail BadGroupRecord {} }
+  marked_group = bytes.load_le64(marked_group_at)
+  if (marked_group & group_mark) != group_mark { fail BadGroupRecord {} }
   GroupRecord {
     figures: Figures {
-      group: u16.of(bytes.load_le64(figures_group_at)) else fail BadGroupRecord {},
+      group: u16(marked_group >> 48),
       alive: bytes.load_le64(figures_alive_at),
       exits: bytes.load_le64(figures_exits_at),
       memory_bytes: bytes.load_le64(figures_memory_at),
@@ -73,12 +79,13 @@ spec fn is_packed_group(record: GroupRecord, bytes: [u8]) -> Bool {
   opaque
   figures = record.figures
   bytes.size == 48
-    and little_endian(bytes[0..8]) == figures.group
-    and little_endian(bytes[8..16]) == figures.alive
-    and little_endian(bytes[16..24]) == figures.exits
-    and little_endian(bytes[24..32]) == figures.memory_bytes
-    and little_endian(bytes[32..40]) == figures.cpu_ns
-    and little_endian(bytes[40..48]) == record.cpu_delta_ns
+    and little_endian(bytes[0..8]) == figures.alive
+    and little_endian(bytes[8..16]) == figures.exits
+    and little_endian(bytes[16..24]) == figures.memory_bytes
+    and little_endian(bytes[24..32]) == figures.cpu_ns
+    and little_endian(bytes[32..40]) == record.cpu_delta_ns
+    and every at in 40..46 { bytes[at] == 255 }
+    and little_endian(bytes[46..48]) == figures.group
 }
 
 // Reads group records that lie end to end. It fails if the last one is cut off.
@@ -86,6 +93,9 @@ pub fn unpack_all_groups(bytes: [u8]) -> List<GroupRecord> fails BadGroupRecord 
   claim every records: List<GroupRecord> {
     if are_packed(records, bytes) { succeeds and result == records }
   }
+
+  // It refuses any bytes that `pack` couldn't have written.
+  claim if succeeds { are_packed(result, bytes) }
 
   spec chunks = bytes.chunks(record_size).remaining()
   prove every records: List<GroupRecord> {

@@ -181,6 +181,13 @@ pub fn unpack_all(bytes: [u8]) -> List<Record> fails BadRecord {
     if are_packed(records, bytes) { succeeds and result == records }
   }
 
+  // It skips nothing that `unpack` would refuse.
+  claim if succeeds {
+    bytes.size == result.size * record_size and every i, record in result {
+      Record.unpack(bytes[i * record_size..(i + 1) * record_size]) returns one and one == record
+    }
+  }
+
   spec chunks = bytes.chunks(record_size).remaining()
   prove every records: List<Record> {
     if are_packed(records, bytes) {
@@ -197,7 +204,8 @@ pub fn unpack_all(bytes: [u8]) -> List<Record> fails BadRecord {
   unpacked
 }
 
-// No code is 0, so a part of a buffer that was never filled isn't mistaken for a record.
+// No code is 0, so a part of a buffer that was never filled isn't mistaken for a record. Nor is
+// any 255, which marks a group's.
 table state_code(state: State) -> u8 {
   :runnable  => 1
   :running   => 2

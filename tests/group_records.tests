@@ -12,14 +12,14 @@ fn packed(record: GroupRecord) -> List<u8> {
   bytes
 }
 
-test "a group's record is six little-endian numbers" {
+test "each of a group's fields is where the README says" {
   expect packed(sample).chunks(8).map(word => codec.hex(word)) == [
-    "01ff000000000000",
     "0200000000000000",
     "0300000000000000",
     "0000000000000001",
     "0500000000000000",
     "0400000000000000",
+    "ffffffffffff01ff",
   ]
 }
 
@@ -33,9 +33,21 @@ test "a group record that's cut off is refused, and two aren't taken for one" {
   expect GroupRecord.unpack(bytes) fails BadGroupRecord {}
 }
 
-test "a group's number that no table could have is refused" {
-  var bytes = packed(sample)
-  bytes[each(2..8)] = 1
+const most = u64.max_value()
+
+const largest = GroupRecord {
+  figures: Figures { group: 65_535, alive: most, exits: most, memory_bytes: most, cpu_ns: most },
+  cpu_delta_ns: most,
+}
+
+test "the largest group record is all 255, and reads back exactly" {
+  expect packed(largest) == List.filled(record_size, u8(255))
+  expect GroupRecord.unpack(packed(largest)) == largest
+}
+
+test "a group record with any other value in bytes 40 to 45 is refused" {
+  var bytes = packed(each(sample, largest))
+  bytes[each(40..46)] = u8(each(0, 1, 254))
   expect GroupRecord.unpack(bytes) fails BadGroupRecord {}
   expect unpack_all_groups(packed(sample) + bytes + packed(sample)) fails BadGroupRecord {}
 }

@@ -47,6 +47,8 @@ test "a task's record is refused as a group's" {
 
 test "a group's record is refused as a task's" {
   bytes = group_snapshot()
+  expect bytes[..40].load_le64s(it => it) == [1, 0, 4096, 1_104_000_000_000, 1_104_000_000_000]
+  expect bytes[40..] == [255, 255, 255, 255, 255, 255, 1, 0]
   expect GroupRecord.unpack(bytes) == GroupRecord {
     figures: Figures { group: 1, alive: 1, memory_bytes: 4096, cpu_ns: 1_104_000_000_000 },
     cpu_delta_ns: 1_104_000_000_000,
