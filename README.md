@@ -159,10 +159,10 @@ growing. So a table can be made with a larger history, which may keep its size o
 then grow back.
 
 A table can't know how much memory is free, so **a resize within the ceiling still ends the program
-if the memory isn't there.** Both histories may reach the ceiling, and a resize briefly holds an old
-ring or a new one of up to half that size as well. So allow 160 bytes for each entry of the ceiling,
-which is 2.5 GiB for the default, and more if a history starts out above it. Choose the largest
-ceiling for which the kernel can always spare that much.
+if the memory isn't there.** Both histories may reach the ceiling, and a resize briefly holds a third
+ring, of up to half that size. So choose a ceiling for which the kernel can always spare 160 bytes
+an entry. That's 2.5 GiB for the default, which is the peak that was measured by hand. Allow more if
+a history starts out above the ceiling, and for freed rings that the runtime may keep.
 
 ## Limits
 - **A kernel has one table, and never rewinds it.** A cursor or a `Task` isn't checked against its
