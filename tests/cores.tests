@@ -4,7 +4,7 @@ import taskwatch {
   AboveCeiling, BadGroupRecord, BadRecord, Cursor, GroupCursor, GroupRecord, HistorySize, ReadError,
   Record, Refusal, Task, TaskTable,
 }
-import ./helpers { read_some, read_some_groups }
+import ./helpers { read_some }
 
 locked port Kernel = SharedTable {
   spawn,
@@ -45,7 +45,7 @@ fn SharedTable.poll_groups(edit self, edit cursor: GroupCursor) fails ReadError 
 
 fn SharedTable.read_groups(self, edit cursor: GroupCursor) -> List<GroupRecord>
     fails ReadError | BadGroupRecord {
-  read_some_groups(@table, edit cursor, 1)
+  read_some(@table, edit cursor, 1)
 }
 
 fn SharedTable.resize(edit self, size: HistorySize) fails AboveCeiling {

@@ -1,35 +1,11 @@
-import taskwatch { GroupCursor, GroupRecord, Task, TaskTable, Totals, record_size }
-import ./helpers { caught_up, poll_all, read_some_groups }
-
-// A record as the ticket writes it: group, live tasks, exits, memory, time and unreported time.
-type Line = (u16, u64, u64, u64, u64, u64)
-
-fn line_of(record: GroupRecord) -> Line {
-  it = record.figures
-  (it.group, it.alive, it.exits, it.memory_bytes, it.cpu_ns, record.cpu_delta_ns)
-}
-
-fn read_lines(table: TaskTable, edit cursor: GroupCursor) -> List<Line> {
-  var records = List<GroupRecord>()
-  while not cursor.is_done() { records.append(read_some_groups(table, edit cursor, 3)) }
-  records.map(line_of)
+import taskwatch { TaskTable, Totals, record_size }
+import ./helpers {
+  Line, caught_up, caught_up_on_groups, lines, poll_all, poll_lines, read_rest, read_some,
 }
 
 fn snapshot(edit table: TaskTable) -> List<Line> {
   var cursor = table.open_groups()
-  read_lines(table, edit cursor)
-}
-
-fn caught_up_on_groups(edit table: TaskTable) -> GroupCursor {
-  var cursor = table.open_groups()
-  _ = read_lines(table, edit cursor)
-  cursor
-}
-
-// A poll's records may come in any order, so these are sorted.
-fn poll_lines(edit table: TaskTable, edit cursor: GroupCursor) -> List<Line> {
-  table.poll(edit cursor)
-  read_lines(table, edit cursor).sorted()
+  lines(read_rest(table, edit cursor))
 }
 
 test "a snapshot lists the groups that aren't all zero, in order of number" {
@@ -65,14 +41,15 @@ test "a snapshot shows one moment, and its poll has what happened while it was r
   task = table.spawn(group: 3)
   table.charge(task, 20)
   var cursor = table.open_groups()
-  expect read_some_groups(table, edit cursor, 1).map(line_of) == [(1, 1, 0, 0, 10, 10)]
+  expect lines(read_some(table, edit cursor, 1)) == [(1, 1, 0, 0, 10, 10)]
 
   table.charge(task, 5)
   table.exit(task)
   _ = table.spawn(group: 2)
   var retry = copy cursor
-  expect read_lines(table, edit cursor) == [(3, 1, 0, 0, 20, 20)] and cursor.totals.cpu_ns == 30
-  expect read_lines(table, edit retry) == [(3, 1, 0, 0, 20, 20)]
+  expect lines(read_rest(table, edit cursor)) == [(3, 1, 0, 0, 20, 20)]
+    and cursor.totals.cpu_ns == 30
+  expect lines(read_rest(table, edit retry)) == [(3, 1, 0, 0, 20, 20)]
   expect poll_lines(edit table, edit cursor) == [(2, 1, 0, 0, 0, 0), (3, 0, 1, 0, 25, 5)]
   expect cursor.totals == Totals { alive: 2, cpu_ns: 35, exited_cpu_ns: 25 }
 }
@@ -104,7 +81,7 @@ test "group readers use up the groups' history, and not the tasks'" {
     expect poll_lines(edit table, edit groups) == [(1, 1, 0, 0, 2, 2)]
   } else {
     expect table.poll(edit groups) fails :start_over
-    expect read_some_groups(table, edit groups, 1) fails :start_over
+    expect read_some(table, edit groups, 1) fails :start_over
     expect snapshot(edit table) == [(1, 1, 0, 0, 3, 3)]
   }
 
@@ -162,9 +139,9 @@ test "by default, the history is the smallest power of two that's at least twice
     _ = table.open_groups()
   }
 
-  _ = read_some_groups(table, edit cursor, 1)
+  _ = read_some(table, edit cursor, 1)
   table.charge(task, 1)
-  expect read_some_groups(table, edit cursor, 1) fails :start_over
+  expect read_some(table, edit cursor, 1) fails :start_over
 }
 
 test "a group cursor is refused as a task cursor is, and can still be used" {
@@ -173,7 +150,7 @@ test "a group cursor is refused as a task cursor is, and can still be used" {
   var cursor = table.open_groups(), buffer = [u8(0); record_size - 1]
   expect table.poll(edit cursor) fails :unfinished
   expect table.read(edit cursor, edit buffer) fails :buffer_too_small
-  expect read_lines(table, edit cursor) == [(3, 1, 0, 0, 0, 0)]
+  expect lines(read_rest(table, edit cursor)) == [(3, 1, 0, 0, 0, 0)]
 }
 
 test "a run of groups that are all zero takes a step for each" {
@@ -181,38 +158,8 @@ test "a run of groups that are all zero takes a step for each" {
   _ = table.spawn(group: 100)
   var cursor = table.open_groups()
   for _ in 0..10 {
-    expect read_some_groups(table, edit cursor, 8, max_steps: 10).is_empty()
+    expect read_some(table, edit cursor, 8, max_steps: 10).is_empty()
   }
 
-  expect read_some_groups(table, edit cursor, 8, max_steps: 1).size == 1 and cursor.is_done()
-}
-
-fn charge_and_open_twice(edit table: TaskTable, task: Task) {
-  for _ in 0..2 {
-    table.charge(task, 1)
-    _ = table.open_groups()
-  }
-}
-
-test "resizing the groups' history helps their readers, and leaves the tasks' history alone" {
-  var table = TaskTable.new(16, 1, group_count: 4, group_history_size: 2)
-  task = table.spawn(group: 1)
-  var tasks = caught_up(edit table), groups = caught_up_on_groups(edit table)
-  charge_and_open_twice(edit table, task)
-  table.resize_group_history(4)
-  charge_and_open_twice(edit table, task)
-  expect poll_lines(edit table, edit groups) == [(1, 1, 0, 0, 4, 4)]
-  _ = table.spawn()
-  expect table.poll(edit tasks) fails :start_over
-}
-
-test "resizing the tasks' history leaves the groups' alone" {
-  var table = TaskTable.new(16, 4, group_count: 4, group_history_size: 2)
-  task = table.spawn(group: 1)
-  var groups = caught_up_on_groups(edit table), late = copy groups
-  table.resize_history(each(1, 16))
-  charge_and_open_twice(edit table, task)
-  expect poll_lines(edit table, edit groups) == [(1, 1, 0, 0, 2, 2)]
-  table.charge(task, 1)
-  expect table.poll(edit late) fails :start_over
+  expect read_some(table, edit cursor, 8, max_steps: 1).size == 1 and cursor.is_done()
 }

@@ -1,15 +1,10 @@
 import codec
 import taskwatch { BadGroupRecord, Figures, GroupRecord, record_size, unpack_all_groups }
+import ./helpers { packed }
 
 const sample = GroupRecord {
   figures: Figures { group: 0xff01, alive: 2, exits: 3, memory_bytes: 1 << 56, cpu_ns: 5 },
   cpu_delta_ns: 4,
-}
-
-fn packed(record: GroupRecord) -> List<u8> {
-  var bytes = List.filled(record_size, u8(0xaa))
-  record.pack(edit bytes)
-  bytes
 }
 
 test "each of a group's fields is where the README says" {

@@ -1,11 +1,5 @@
-import taskwatch { Record, TaskTable, record_size }
-import ./helpers { caught_up, poll_all, read_rest }
-
-fn last_two_bytes(record: Record) -> List<u8> {
-  var bytes = List.filled(record_size, u8(0xaa))
-  record.pack(edit bytes)
-  copy bytes[record_size - 2..]
-}
+import taskwatch { TaskTable }
+import ./helpers { caught_up, packed, poll_all, read_rest }
 
 test "a task takes its parent's group, and stays there when it's adopted or its parent moves" {
   var table = TaskTable.new(8, 8, group_count: 4)
@@ -17,7 +11,7 @@ test "a task takes its parent's group, and stays there when it's adopted or its 
   var cursor = table.open()
   records = read_rest(table, edit cursor)
   expect records.map(record => record.status.group) == [0, 1, 2]
-  expect last_two_bytes(records[2]) == [2, 0]
+  expect packed(records[2]).last_items(2) == [2, 0]
 }
 
 test "a spawn that names group 0 doesn't take its parent's" {
@@ -70,5 +64,5 @@ test "the last of 65,536 groups fits in a record" {
   var table = TaskTable.new(8, 8, group_count: 65_536)
   _ = table.spawn(group: 65_535)
   var cursor = table.open()
-  expect last_two_bytes(read_rest(table, edit cursor)[0]) == [255, 255]
+  expect packed(read_rest(table, edit cursor)[0]).last_items(2) == [255, 255]
 }

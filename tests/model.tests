@@ -5,7 +5,7 @@ import taskwatch {
   AboveCeiling, Cursor, Event, Figures, GroupCursor, GroupRecord, LiveState, Record, Status, Task,
   TaskTable, Totals,
 }
-import ./helpers { read_some, read_some_groups }
+import ./helpers { read_some }
 
 const group_count = 3
 
@@ -403,7 +403,7 @@ fn World.poll_groups(edit self, edit reader: GroupReader) {
 }
 
 fn World.read_groups(edit self, edit reader: GroupReader, room: Int, max_steps: Int) {
-  for record in read_some_groups(@table, edit reader.cursor, room, max_steps) {
+  for record in read_some(@table, edit reader.cursor, room, max_steps) {
     index = reader.owed.find(record) else panic("{record} isn't owed, or came twice")
 
     // Only a poll's records may come in any order.

@@ -1,9 +1,5 @@
-import taskwatch { Event, Record, TaskTable }
-import ./helpers { caught_up, ids, poll_all, read_rest, read_some }
-
-fn summary(records: [Record]) -> List<(Event, u64, u64)> {
-  records.map(record => (record.event, record.status.id, record.cpu_delta_ns))
-}
+import taskwatch { TaskTable }
+import ./helpers { caught_up, ids, poll_all, read_rest, read_some, summary }
 
 test "a poll has one record for each task that differs, in the order of their first changes" {
   var table = TaskTable.new(8, 8)

@@ -1,32 +1,27 @@
 // Both kinds of record are read as plain bytes, so neither may pass for the other.
 import codec
 import taskwatch {
-  BadGroupRecord, BadRecord, Figures, GroupCursor, GroupRecord, Record, TaskTable, record_size,
-  unpack_all, unpack_all_groups,
+  BadGroupRecord, BadRecord, Figures, GroupRecord, Record, TaskTable, record_size, unpack_all,
+  unpack_all_groups,
 }
+import ./helpers { read_bytes, read_some }
 
 fn new_table() -> TaskTable { TaskTable.new(16, 16, group_count: 4) }
-
-fn read_bytes(table: TaskTable, edit cursor: GroupCursor) -> List<u8> {
-  var buffer = [u8(0); 4 * record_size]
-  size = table.read(edit cursor, edit buffer)
-  expect cursor.is_done()
-  copy buffer[..size]
-}
 
 fn task_snapshot() -> List<u8> {
   var table = new_table()
   table.charge(table.spawn(memory_bytes: 4096), 10)
-  var cursor = table.open(), buffer = [u8(0); 4 * record_size]
-  size = table.read(edit cursor, edit buffer)
-  copy buffer[..size]
+  var cursor = table.open()
+  read_bytes(table, edit cursor, 4)
 }
 
 fn group_snapshot() -> List<u8> {
   var table = new_table()
   table.charge(table.spawn(memory_bytes: 4096, group: 1), 1_104_000_000_000)
   var cursor = table.open_groups()
-  read_bytes(table, edit cursor)
+  bytes = read_bytes(table, edit cursor, 4)
+  expect cursor.is_done()
+  bytes
 }
 
 test "a task's record is refused as a group's" {
@@ -68,10 +63,11 @@ test "a group that's all zero has a record, but a buffer that was never filled h
   var table = new_table()
   task = table.spawn()
   var cursor = table.open_groups()
-  _ = read_bytes(table, edit cursor)
+  _ = read_bytes(table, edit cursor, 4)
   table.set_group(task, 1)
   table.poll(edit cursor)
-  records = unpack_all_groups(read_bytes(table, edit cursor)).sorted_by(it => it.figures.group)
+  records = read_some(table, edit cursor, 4).sorted_by(it => it.figures.group)
+  expect cursor.is_done()
   expect records == [
     GroupRecord { figures: Figures { group: 0 }, cpu_delta_ns: 0 },
     GroupRecord { figures: Figures { group: 1, alive: 1 }, cpu_delta_ns: 0 },

@@ -1,16 +1,11 @@
 import codec
 import taskwatch { BadRecord, Event, Record, State, Status, record_size, unpack_all }
+import ./helpers { packed }
 
 const sample = Record {
   event: :born_and_exited,
   status: Status { id: 0x0102, parent: 3, state: :exited(-9), cpu_ns: 5, memory_bytes: 1 << 56 },
   cpu_delta_ns: 4,
-}
-
-fn packed(record: Record) -> List<u8> {
-  var bytes = List.filled(record_size, u8(0xaa))
-  record.pack(edit bytes)
-  bytes
 }
 
 test "each field is where the README says" {

@@ -1,7 +1,9 @@
 import sim
 import tasks { isolated }
-import taskwatch { AboveCeiling, Event, Record, TaskTable }
-import ./helpers { caught_up, ids, poll_all, read_rest, read_some }
+import taskwatch { AboveCeiling, Event, Task, TaskTable }
+import ./helpers {
+  caught_up, caught_up_on_groups, ids, poll_all, poll_lines, read_rest, read_some, summary,
+}
 
 fn new_table(history_size: Int, group_history_size: Int? = none) -> TaskTable {
   TaskTable.new(16, history_size, group_count: 4, group_history_size: group_history_size)
@@ -13,10 +15,6 @@ fn run_jobs(edit table: TaskTable, count: Int) {
     table.charge(job, 10)
     table.exit(job)
   }
-}
-
-fn summary(records: [Record]) -> List<(Event, u64, u64)> {
-  records.map(record => (record.event, record.status.id, record.cpu_delta_ns))
 }
 
 test "an open cursor can fall as far behind as a grown history's size, and no further" {
@@ -122,6 +120,36 @@ test "growing again doesn't bring back a cursor that a shrink left behind" {
   table.resize_history(2)
   table.resize_history(8)
   expect read_some(table, edit cursor, 1) fails :start_over
+}
+
+fn charge_and_open_twice(edit table: TaskTable, task: Task) {
+  for _ in 0..2 {
+    table.charge(task, 1)
+    _ = table.open_groups()
+  }
+}
+
+test "resizing the groups' history helps their readers, and leaves the tasks' history alone" {
+  var table = TaskTable.new(16, 1, group_count: 4, group_history_size: 2)
+  task = table.spawn(group: 1)
+  var tasks = caught_up(edit table), groups = caught_up_on_groups(edit table)
+  charge_and_open_twice(edit table, task)
+  table.resize_group_history(4)
+  charge_and_open_twice(edit table, task)
+  expect poll_lines(edit table, edit groups) == [(1, 1, 0, 0, 4, 4)]
+  _ = table.spawn()
+  expect table.poll(edit tasks) fails :start_over
+}
+
+test "resizing the tasks' history leaves the groups' alone" {
+  var table = TaskTable.new(16, 4, group_count: 4, group_history_size: 2)
+  task = table.spawn(group: 1)
+  var groups = caught_up_on_groups(edit table), late = copy groups
+  table.resize_history(each(1, 16))
+  charge_and_open_twice(edit table, task)
+  expect poll_lines(edit table, edit groups) == [(1, 1, 0, 0, 2, 2)]
+  table.charge(task, 1)
+  expect table.poll(edit late) fails :start_over
 }
 
 fn panics(work: concurrent fn()) -> Bool {
