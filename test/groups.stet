@@ -3,6 +3,7 @@
 // useful times.
 import random
 import taskwatch { GroupCursor, GroupRecord, Task, TaskTable, record_size }
+import ./timing { print_time, timed }
 
 const task_count = 1 << 22
 const group_count = 1 << 16
@@ -54,25 +55,15 @@ fn Accountant.read_all(edit self, edit kernel: Kernel, label: Str) {
   print_time("{label}, per record", reading, records)
 }
 
-fn print_time(label: Str, time: Duration, count: Int) {
-  Console.print("{label}: {(time.float_seconds() * 1e9 / F64(count)).to_fixed(1)} ns ({count})")
-}
-
-fn timed<E>(label: Str, work: fn() fails E) fails E {
-  start = Clock.monotonic()
-  work()
-  print_time(label, Clock.monotonic() - start, task_count)
-}
-
 fn main() {
   var kernel = Kernel { table: TaskTable.new(task_count, 1 << 16, group_count), rng: random.new(1) }
-  timed("spawn into a random group", () => {
+  timed("spawn into a random group", task_count, () => {
     for _ in 0..task_count {
       kernel.tasks.push(kernel.table.spawn(group: kernel.rng.below(group_count)))
     }
   })
 
-  timed("charge, in table order", () => {
+  timed("charge, in table order", task_count, () => {
     for task in kernel.tasks { kernel.table.charge(task, 1) }
   })
 
@@ -85,7 +76,7 @@ fn main() {
   accountant.read_all(edit kernel, "snapshot of changing groups")
 
   // That's 64 changes to each group, and far more exits than the tasks' history holds.
-  timed("move and charge a random task", () => kernel.run(task_count))
+  timed("move and charge a random task", task_count, () => kernel.run(task_count))
   kernel.table.poll(edit accountant.cursor)
   accountant.read_all(edit kernel, "poll after every group changed")
 }

@@ -2,6 +2,7 @@
 // checks what's reported, and prints how long each part took. Build it to get useful times.
 import random
 import taskwatch { Cursor, Record, Task, TaskTable, record_size }
+import ./timing { print_time, timed }
 
 const task_count = 1 << 22
 const history_size = 1 << 23
@@ -59,16 +60,6 @@ fn Monitor.read_all(edit self, edit kernel: Kernel, label: Str, events_between: 
   if @alive != totals.alive or @id_sum != id_sum { panic("{label}: the tasks are wrong") }
   if @cpu_ns != totals.cpu_ns { panic("{label}: the time doesn't add up") }
   print_time("{label}, per record", reading, @records)
-}
-
-fn print_time(label: Str, time: Duration, count: Int) {
-  Console.print("{label}: {(time.float_seconds() * 1e9 / F64(count)).to_fixed(1)} ns ({count})")
-}
-
-fn timed<E>(label: Str, count: Int, work: fn() fails E) fails E {
-  start = Clock.monotonic()
-  work()
-  print_time(label, Clock.monotonic() - start, count)
 }
 
 fn main() {
