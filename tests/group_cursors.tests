@@ -129,6 +129,21 @@ test "a group that goes back to all zero is in the poll, and not in a new snapsh
   expect snapshot(edit table) == [(3, 1, 0, 9, 0, 0)]
 }
 
+test "a move out of a group whose memory is past 2^64 - 1 leaves the true sum behind" {
+  var table = TaskTable.new(16, 16, group_count: 4)
+  _ = table.spawn(memory_bytes: 1 << 63, group: 1)
+  large = table.spawn(memory_bytes: 1 << 63, group: 1)
+  small = table.spawn(memory_bytes: 5, group: 1)
+  var cursor = caught_up_on_groups(edit table)
+  table.set_group(small, 2)
+  expect poll_lines(edit table, edit cursor)
+    == [(1, 2, 0, u64.max_value(), 0, 0), (2, 1, 0, 5, 0, 0)]
+
+  table.set_group(large, 2)
+  expect poll_lines(edit table, edit cursor)
+    == [(1, 1, 0, 1 << 63, 0, 0), (2, 2, 0, (1 << 63) + 5, 0, 0)]
+}
+
 test "by default, the history is the smallest power of two that's at least twice the groups" {
   (group_count, size) = each((1, 2), (2, 4), (3, 8), (4, 8), (5, 16), (65_536, 131_072))
   var table = TaskTable.new(1, 1, group_count)
@@ -151,6 +166,16 @@ test "a group cursor is refused as a task cursor is, and can still be used" {
   expect table.poll(edit cursor) fails :unfinished
   expect table.read(edit cursor, edit buffer) fails :buffer_too_small
   expect lines(read_rest(table, edit cursor)) == [(3, 1, 0, 0, 0, 0)]
+}
+
+test "a group cursor's refusals come in the same order as a task cursor's" {
+  var table = TaskTable.new(16, 16, group_count: 4, group_history_size: 2)
+  _ = table.spawn(group: 0)
+  var cursor = table.open_groups(), buffer = [u8(0); record_size]
+  for group in 1..=3 { _ = table.spawn(group: group) }
+  expect table.poll(edit cursor) fails :start_over
+  expect table.read(edit cursor, edit buffer[..47]) fails :buffer_too_small
+  expect table.read(edit cursor, edit buffer[..48]) fails :start_over
 }
 
 test "a run of groups that are all zero takes a step for each" {

@@ -1,4 +1,4 @@
-import taskwatch { TaskTable }
+import taskwatch { TaskTable, record_size }
 import ./helpers { caught_up, ids, poll_all, read_rest, read_some, summary }
 
 test "a poll has one record for each task that differs, in the order of their first changes" {
@@ -94,6 +94,16 @@ test "a reader that missed exits has to start over, and its new totals include t
   expect table.poll(edit cursor) fails :start_over
   expect read_some(table, edit cursor, 1) fails :start_over
   expect table.open().totals.exited_cpu_ns == 10
+}
+
+test "start_over comes before unfinished, but after buffer_too_small" {
+  var table = TaskTable.new(16, 2, group_count: 4)
+  _ = table.spawn()
+  var cursor = table.open(), buffer = [u8(0); record_size]
+  for _ in 0..3 { _ = table.spawn() }
+  expect table.poll(edit cursor) fails :start_over
+  expect table.read(edit cursor, edit buffer[..47]) fails :buffer_too_small
+  expect table.read(edit cursor, edit buffer[..48]) fails :start_over
 }
 
 test "a poll doesn't need the history that it has already read" {

@@ -4,7 +4,7 @@ import taskwatch {
   BadGroupRecord, BadRecord, Figures, GroupRecord, Record, TaskTable, record_size, unpack_all,
   unpack_all_groups,
 }
-import ./helpers { read_bytes, read_some }
+import ./helpers { packed, read_bytes, read_some }
 
 fn new_table() -> TaskTable { TaskTable.new(16, 16, group_count: 4) }
 
@@ -76,4 +76,29 @@ test "a group that's all zero has a record, but a buffer that was never filled h
   unfilled = [u8(0); record_size]
   expect Record.unpack(unfilled) fails BadRecord {}
   expect GroupRecord.unpack(unfilled) fails BadGroupRecord {}
+}
+
+test "a task's record with 255 in all the last bytes that can have it is still a task's" {
+  var table = TaskTable.new(16, 16, group_count: 65_536)
+  var cursor = table.open()
+  table.exit(table.spawn(group: 65_535), -1)
+  table.poll(edit cursor)
+  var bytes = read_bytes(table, edit cursor, 4)
+  expect bytes[40..] == [255, 255, 255, 255, 6, 5, 255, 255]
+  expect Record.unpack(bytes).status.state == :exited(-1)
+  expect GroupRecord.unpack(bytes) fails BadGroupRecord {}
+
+  // A live task's exit code is ignored.
+  bytes[44] = 1
+  bytes[45] = 2
+  record = Record.unpack(bytes)
+  expect record.status.state == :runnable and record.event == :born
+  expect packed(record)[40..44] == [0, 0, 0, 0]
+}
+
+test "an empty list of bytes is an empty run of either kind, but not a record" {
+  bytes = List<u8>()
+  expect unpack_all(bytes).is_empty() and unpack_all_groups(bytes).is_empty()
+  expect Record.unpack(bytes) fails BadRecord {}
+  expect GroupRecord.unpack(bytes) fails BadGroupRecord {}
 }

@@ -2,7 +2,7 @@ import sim
 import tasks { isolated }
 import taskwatch { AboveCeiling, Event, Task, TaskTable }
 import ./helpers {
-  caught_up, caught_up_on_groups, ids, poll_all, poll_lines, read_rest, read_some, summary,
+  caught_up, caught_up_on_groups, ids, lines, poll_all, poll_lines, read_rest, read_some, summary,
 }
 
 fn new_table(history_size: Int, group_history_size: Int? = none) -> TaskTable {
@@ -122,6 +122,26 @@ test "growing again doesn't bring back a cursor that a shrink left behind" {
   expect read_some(table, edit cursor, 1) fails :start_over
 }
 
+test "a group snapshot goes on through a shrink and a growth, unless the shrink left it behind" {
+  var table = new_table(16)
+  tasks = List.filled_by(3, index => table.spawn(group: index + 1))
+  for task in tasks { table.charge(task, 10 * task.id) }
+  var cursor = table.open_groups()
+  expect lines(read_some(table, edit cursor, 1)) == [(1, 1, 0, 0, 10, 10)]
+
+  table.set_group(tasks[2], 2)
+  table.charge(tasks[2], 5)
+  smallest = each(2, 1)
+  table.resize_group_history(smallest)
+  table.resize_group_history(8)
+  if smallest == 2 {
+    expect lines(read_rest(table, edit cursor)) == [(2, 1, 0, 0, 20, 20), (3, 1, 0, 0, 30, 30)]
+    expect poll_lines(edit table, edit cursor) == [(2, 2, 0, 0, 25, 5), (3, 0, 0, 0, 30, 0)]
+  } else {
+    expect read_some(table, edit cursor, 1) fails :start_over
+  }
+}
+
 fn charge_and_open_twice(edit table: TaskTable, task: Task) {
   for _ in 0..2 {
     table.charge(task, 1)
@@ -212,6 +232,14 @@ test "a history that's above the ceiling may stay or shrink, and each history co
   expect table.resize_group_history(16) fails AboveCeiling { ceiling: 8 }
   expect table.resize_group_history(4) succeeds
   expect table.resize_group_history(8) succeeds
+}
+
+test "the groups' default history may be above the ceiling too" {
+  var table = TaskTable.new(16, 16, group_count: 65_536, history_ceiling: 8)
+  expect table.resize_group_history(131_072) succeeds
+  expect table.resize_group_history(262_144) fails AboveCeiling { ceiling: 8 }
+  expect table.resize_group_history(65_536) succeeds
+  expect table.resize_group_history(131_072) fails AboveCeiling { ceiling: 8 }
 }
 
 test "a refused resize changes nothing and allocates nothing" {

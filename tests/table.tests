@@ -74,3 +74,15 @@ test "the total processor time never wraps" {
   expect table.charge(other, 1) fails :cpu_overflow
   expect table.totals.cpu_ns == u64.max_value() and table.status(other)?.cpu_ns == 0
 }
+
+test "when several refusals apply, a dead task comes first, and then a dead parent" {
+  var table = TaskTable.new(3, 16, group_count: 4)
+  tasks = List.filled_by(3, _ => table.spawn())
+  table.charge(tasks[0], u64.max_value())
+  for task in tasks[1..] { table.exit(task) }
+  for _ in 0..2 { _ = table.spawn() }
+  expect table.spawn(tasks[1]) fails :no_such_parent
+  expect table.set_parent(tasks[0], tasks[1]) fails :no_such_parent
+  expect table.set_parent(tasks[1], tasks[2]) fails :no_such_task
+  expect table.charge(tasks[1], 1) fails :no_such_task
+}
