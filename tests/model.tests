@@ -1,7 +1,5 @@
 // Runs the table beside its plain version, on generated, exhaustive and random series of steps.
 import random
-import taskwatch { TaskTable }
-import ./plain { group_count }
 import ./steps {
   Amount, Bits, Step, random_step, random_step_with_groups, small_group_steps, small_resizing_steps,
   small_steps,
@@ -75,7 +73,8 @@ test "it agrees over long runs with readers of both kinds" {
 
 test "it agrees over long runs in which both histories are resized" {
   set_time_limit(120s)
-  var world = World.new(each(3, 12), 16, ceiling: each(8, 64)), rng = random.new(each(1, 2, 3))
+  ceiling = each(8, 64)
+  var world = World.new(each(3, 12), 16, ceiling: ceiling), rng = random.new(each(1, 2, 3))
   for _ in 0..3000 {
     world.take_step(match rng.below(20) {
       0 => :resize(rng.below(7))
@@ -87,12 +86,11 @@ test "it agrees over long runs in which both histories are resized" {
   world.settle()
   expect world.restarts > 0 and world.records_read > 300
   expect world.group_restarts > 0 and world.group_records_read > 300
-  expect (world.resizes_refused > 0) == (world.ceiling == 8)
+  expect (world.resizes_refused > 0) == (ceiling == 8)
 }
 
 test "with the default history, a lone group reader never starts over, however slow it is" {
-  var world = World.new(6, 1), rng = random.new(each(1, 2, 3))
-  world.table = TaskTable.new(6, 1, group_count)
+  var world = World.new(6, 1, group_history_size: none), rng = random.new(each(1, 2, 3))
   for _ in 0..3000 {
     step = random_step_with_groups(edit rng)
     if step is not :advance_groups(0 | 1, _, _) { world.take_step(step) }

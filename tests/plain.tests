@@ -4,31 +4,78 @@ import taskwatch { Event, Figures, GroupRecord, Record, Status, Totals }
 
 pub const group_count = 3
 
+// A history that only counts its entries.
+pub data PlainHistory {
+  size: Int,
+  ceiling: Int,
+  used: Int = 0,
+  // The entries before this didn't fit at some moment, so they're gone for good.
+  gone: Int = 0,
+  // The ids of tasks, or the numbers of groups.
+  touched_since_view: Set<u64> = Set(),
+}
+
+// A row uses an entry when it's born, and when it first changes after a view.
+fn PlainHistory.note_change(edit self, row: u64) {
+  if not @touched_since_view.has(row) { @used += 1 }
+  @touched_since_view.add(row)
+  @drop_oldest()
+}
+
+pub fn PlainHistory.take_view(edit self) { @touched_since_view.clear() }
+
+// Returns false if it's refused.
+pub fn PlainHistory.resize(edit self, size: Int) -> Bool {
+  if size > @size and size > @ceiling { return false }
+  @size = size
+  @drop_oldest()
+  true
+}
+
+fn PlainHistory.drop_oldest(edit self) { @gone = max(@gone, @used - @size) }
+
 pub data Model {
+  task_history: PlainHistory,
+  group_history: PlainHistory,
   // The task whose id is n is at n - 1.
   tasks: List<Status> = [],
   // The task's id, for each birth and each real change, in order.
   journal: List<u64> = [],
   charged_ns: u64 = 0,
-  // By the README's rule, each birth uses an entry, and so does a task's first change after a view.
-  entries_used: Int = 0,
-  touched_since_view: Set<u64> = Set(),
   // The time that was charged in each group. Its other figures are worked out from the tasks.
   group_ns: [u64; group_count] = [0; group_count],
-  // A group uses an entry when its figures first change after a group cursor's view.
-  group_entries_used: Int = 0,
-  groups_touched_since_view: Set<u16> = Set(),
+  figures: List<Figures> = zero_figures(),
+}
+
+pub fn Model.new(history_size: Int, group_history_size: Int?, ceiling: Int) -> Model {
+  var default_size = 1
+  while default_size < 2 * group_count { default_size *= 2 }
+  Model {
+    task_history: PlainHistory { size: history_size, ceiling },
+    group_history: PlainHistory { size: group_history_size else default_size, ceiling },
+  }
+}
+
+fn zero_figures() -> List<Figures> {
+  List.filled_by(group_count, group => Figures { group: u16(group) })
 }
 
 fn is_live(status: Status) -> Bool { status.state is not :exited(_) }
 
+// Adds a task, or gives one a new status.
 pub fn Model.put(edit self, status: Status) {
   index = Int(status.id) - 1
   if @tasks.get(index) == status { return }
   if index == @tasks.size { @tasks.push(status) } else { @tasks[index] = status }
   @journal.push(status.id)
-  if not @touched_since_view.has(status.id) { @entries_used += 1 }
-  @touched_since_view.add(status.id)
+  @task_history.note_change(status.id)
+
+  figures = @work_out_figures()
+  for group in 0..group_count {
+    if figures[group] != @figures[group] { @group_history.note_change(u64(group)) }
+  }
+
+  @figures = figures
 }
 
 pub fn Model.totals(self) -> Totals {
@@ -40,7 +87,7 @@ pub fn Model.totals(self) -> Totals {
   }
 }
 
-pub fn Model.figures(self) -> List<Figures> {
+fn Model.work_out_figures(self) -> List<Figures> {
   List.filled_by(group_count, group => {
     members = @tasks.filter(task => Int(task.group) == group)
     live = members.filter(is_live)
@@ -54,14 +101,10 @@ pub fn Model.figures(self) -> List<Figures> {
   })
 }
 
-pub fn Model.use_group_entries(edit self, changed: [GroupRecord]) {
-  for record in changed {
-    if not @groups_touched_since_view.has(record.figures.group) { @group_entries_used += 1 }
-    @groups_touched_since_view.add(record.figures.group)
-  }
+pub fn plain_group_snapshot(figures: [Figures]) -> List<GroupRecord> {
+  plain_group_changes(zero_figures(), figures)
 }
 
-// A snapshot is the changes since all the figures were zero.
 pub fn plain_group_changes(before: [Figures], after: [Figures]) -> List<GroupRecord> {
   after.filter(figures => figures != before[figures.group]).map(figures => GroupRecord {
     figures,

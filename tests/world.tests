@@ -1,9 +1,9 @@
 // Takes each step on both the table and its plain version, and checks that they agree.
-import taskwatch {
-  AboveCeiling, Cursor, Figures, GroupCursor, GroupRecord, Record, Status, Task, TaskTable,
-}
+import taskwatch { AboveCeiling, Cursor, GroupCursor, GroupRecord, Record, Status, Task, TaskTable }
 import ./helpers { read_some }
-import ./plain { Model, group_count, plain_group_changes, plain_poll, plain_snapshot }
+import ./plain {
+  Model, group_count, plain_group_changes, plain_group_snapshot, plain_poll, plain_snapshot,
+}
 import ./steps { Change, Step }
 
 pub data Reader {
@@ -28,11 +28,7 @@ pub data GroupReader {
 pub data World {
   table: TaskTable,
   max_tasks: Int,
-  history_size: Int,
-  group_history_size: Int,
-  ceiling: Int,
-  model: Model = Model {},
-  figures: List<Figures> = Model {}.figures(),
+  model: Model,
   live: List<Task> = [],
   readers: Map<Int, Reader> = Map(),
   restarts: Int = 0,
@@ -41,19 +37,16 @@ pub data World {
   group_restarts: Int = 0,
   group_records_read: Int = 0,
   resizes_refused: Int = 0,
-  // The entries before these didn't fit in their history at some moment, so they're gone for good.
-  entries_gone: Int = 0,
-  group_entries_gone: Int = 0,
 }
 
 pub fn World.new(
   max_tasks: Int,
   history_size: Int,
-  group_history_size: Int = 8,
+  group_history_size: Int? = none,
   ceiling: Int = 64,
 ) -> World {
   table = TaskTable.new(max_tasks, history_size, group_count, group_history_size, ceiling)
-  World { table, max_tasks, history_size, group_history_size, ceiling }
+  World { table, max_tasks, model: Model.new(history_size, group_history_size, ceiling) }
 }
 
 pub fn World.take_step(edit self, step: Step) {
@@ -70,32 +63,19 @@ pub fn World.take_step(edit self, step: Step) {
   }
 
   expect @table.totals == @model.totals()
-  figures = @model.figures()
-  for group in 0..group_count { expect @table.figures(group) == figures[group] }
-  @model.use_group_entries(plain_group_changes(@figures, figures))
-  @figures = figures
-  @entries_gone = max(@entries_gone, @model.entries_used - @history_size)
-  @group_entries_gone = max(@group_entries_gone, @model.group_entries_used - @group_history_size)
+  for group in 0..group_count { expect @table.figures(group) == @model.figures[group] }
 }
 
 fn World.resize(edit self, size: Int) {
-  if size > @history_size and size > @ceiling {
-    expect @table.resize_history(size) fails AboveCeiling { .. }
-    @resizes_refused += 1
-  } else {
-    @table.resize_history(size)
-    @history_size = size
-  }
+  if @model.task_history.resize(size) { return @table.resize_history(size) }
+  expect @table.resize_history(size) fails AboveCeiling { .. }
+  @resizes_refused += 1
 }
 
 fn World.resize_groups(edit self, size: Int) {
-  if size > @group_history_size and size > @ceiling {
-    expect @table.resize_group_history(size) fails AboveCeiling { .. }
-    @resizes_refused += 1
-  } else {
-    @table.resize_group_history(size)
-    @group_history_size = size
-  }
+  if @model.group_history.resize(size) { return @table.resize_group_history(size) }
+  expect @table.resize_group_history(size) fails AboveCeiling { .. }
+  @resizes_refused += 1
 }
 
 // Any refusal that isn't expected here fails the test, however far behind the readers are.
@@ -163,32 +143,32 @@ fn World.spawn(edit self, pick: u8, group: Int?) {
 
 fn World.open(edit self, id: Int) {
   cursor = @table.open()
-  @model.touched_since_view.clear()
+  @model.task_history.take_view()
   @readers[id] = Reader {
     cursor,
     view: @model,
     owed: plain_snapshot(@model.tasks),
-    needs_from: @model.entries_used,
+    needs_from: @model.task_history.used,
     reported_ns: cursor.totals.exited_cpu_ns,
   }
 }
 
 fn World.advance(edit self, id: Int, room: Int, max_steps: Int) {
   var reader = @readers.get(id) else return @open(id)
-  view_at = reader.view.entries_used
+  view_at = reader.view.task_history.used
   {
     if reader.cursor.is_done() { @poll(edit reader) } else { @read(edit reader, room, max_steps) }
   } catch :start_over {
-    expect reader.needs_from < @entries_gone
+    expect reader.needs_from < @model.task_history.gone
     @restarts += 1
     return @open(id)
   }
 
-  expect view_at >= @entries_gone
+  expect view_at >= @model.task_history.gone
   expect reader.cursor.totals == reader.view.totals()
   if reader.cursor.is_done() {
     expect reader.owed == [] and reader.reported_ns == reader.view.charged_ns
-    reader.needs_from = reader.view.entries_used
+    reader.needs_from = reader.view.task_history.used
   }
 
   @readers[id] = reader
@@ -198,7 +178,7 @@ fn World.poll(edit self, edit reader: Reader) {
   // A cursor can be done without ever having been read.
   expect reader.owed == []
   @table.poll(edit reader.cursor)
-  @model.touched_since_view.clear()
+  @model.task_history.take_view()
   reader.owed = plain_poll(reader.view, @model)
   reader.view = @model
 }
@@ -239,19 +219,19 @@ fn read_step_by_step(
 
 fn World.open_groups(edit self, id: Int) {
   cursor = @table.open_groups()
-  @model.groups_touched_since_view.clear()
-  owed = plain_group_changes(Model {}.figures(), @figures)
+  @model.group_history.take_view()
+  owed = plain_group_snapshot(@model.figures)
   @group_readers[id] = GroupReader {
     cursor,
     view: @model,
     owed,
-    needs_from: @model.group_entries_used,
+    needs_from: @model.group_history.used,
   }
 }
 
 fn World.advance_groups(edit self, id: Int, room: Int, max_steps: Int) {
   var reader = @group_readers.get(id) else return @open_groups(id)
-  view_at = reader.view.group_entries_used
+  view_at = reader.view.group_history.used
   {
     if reader.cursor.is_done() {
       @poll_groups(edit reader)
@@ -259,16 +239,16 @@ fn World.advance_groups(edit self, id: Int, room: Int, max_steps: Int) {
       @read_groups(edit reader, room, max_steps)
     }
   } catch :start_over {
-    expect reader.needs_from < @group_entries_gone
+    expect reader.needs_from < @model.group_history.gone
     @group_restarts += 1
     return @open_groups(id)
   }
 
-  expect view_at >= @group_entries_gone
+  expect view_at >= @model.group_history.gone
   expect reader.cursor.totals == reader.view.totals()
   if reader.cursor.is_done() {
     expect reader.owed == [] and reader.reported_ns == reader.view.group_ns
-    reader.needs_from = reader.view.group_entries_used
+    reader.needs_from = reader.view.group_history.used
   }
 
   @group_readers[id] = reader
@@ -276,8 +256,8 @@ fn World.advance_groups(edit self, id: Int, room: Int, max_steps: Int) {
 
 fn World.poll_groups(edit self, edit reader: GroupReader) {
   @table.poll(edit reader.cursor)
-  @model.groups_touched_since_view.clear()
-  reader.owed = plain_group_changes(reader.view.figures(), @figures)
+  @model.group_history.take_view()
+  reader.owed = plain_group_changes(reader.view.figures, @model.figures)
   reader.is_snapshot = false
   reader.view = @model
 }
@@ -305,7 +285,8 @@ pub fn World.settle(edit self) {
   }
 
   for id in @group_readers.keys() {
-    while @group_readers[id].view.figures() != @figures or not @group_readers[id].cursor.is_done() {
+    while @group_readers[id].view.figures != @model.figures
+        or not @group_readers[id].cursor.is_done() {
       @advance_groups(id, 4, 16)
     }
 
