@@ -60,7 +60,7 @@ test "it agrees over long runs, in which the ring wraps and readers start over" 
   var world = World.new(each(3, 12), each(4, 16, 64)), rng = random.new(each(1, 2, 3))
   for _ in 0..3000 { world.take_step(random_step(edit rng)) }
   world.settle()
-  expect world.restarts > 0 and world.records_read > 300
+  expect world.tasks.restarts > 0 and world.tasks.records_read > 300
 }
 
 test "it agrees over long runs with readers of both kinds" {
@@ -68,7 +68,7 @@ test "it agrees over long runs with readers of both kinds" {
   var world = World.new(each(3, 12), 16, each(2, 8)), rng = random.new(each(1, 2, 3))
   for _ in 0..3000 { world.take_step(random_step_with_groups(edit rng)) }
   world.settle()
-  expect world.group_restarts > 0 and world.group_records_read > 300
+  expect world.groups.restarts > 0 and world.groups.records_read > 300
 }
 
 test "it agrees over long runs in which both histories are resized" {
@@ -84,8 +84,8 @@ test "it agrees over long runs in which both histories are resized" {
   }
 
   world.settle()
-  expect world.restarts > 0 and world.records_read > 300
-  expect world.group_restarts > 0 and world.group_records_read > 300
+  expect world.tasks.restarts > 0 and world.tasks.records_read > 300
+  expect world.groups.restarts > 0 and world.groups.records_read > 300
   expect (world.resizes_refused > 0) == (ceiling == 8)
 }
 
@@ -96,5 +96,5 @@ test "with the default history, a lone group reader never starts over, however s
     if step is not :advance_groups(0 | 1, _, _) { world.take_step(step) }
   }
 
-  expect world.group_restarts == 0 and world.group_records_read > 30
+  expect world.groups.restarts == 0 and world.groups.records_read > 30
 }

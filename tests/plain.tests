@@ -56,6 +56,15 @@ pub fn Model.new(history_size: Int, group_history_size: Int?, ceiling: Int) -> M
   }
 }
 
+pub type Kind = tasks | groups
+
+pub fn Model.history(self, kind: Kind) -> edit PlainHistory {
+  match kind {
+    :tasks => @task_history
+    :groups => @group_history
+  }
+}
+
 fn zero_figures() -> List<Figures> {
   List.filled_by(group_count, group => Figures { group: u16(group) })
 }
