@@ -2,22 +2,19 @@
 
 part of taskwatch
 
-// What a group has now, and what it has used since the table was made.
-pub data Figures {
-  group: GroupId,
-  alive: u64 = 0,
-  // How many tasks exited while they were in the group.
-  exits: u64 = 0,
-  // Its live tasks' memory, or 2^64 - 1 while that's larger.
-  memory_bytes: u64 = 0,
-  // All that was charged to tasks while they were in the group, wherever they are now.
-  cpu_ns: u64 = 0,
-}
-
 // `cpu_delta_ns` is the part of the group's processor time that its cursor hadn't reported yet.
 pub data GroupRecord { figures: Figures, cpu_delta_ns: u64 }
 
-// Where each field starts in a packed group record. It's `record_size` bytes too.
+pub GroupRecord is Report {
+  fn pack(self, edit out: [u8]) { GroupRecord.pack(self, edit out) }
+
+  spec fn row_number(self) -> Int { @figures.group + 1 }
+  spec fn reported_ns(self) -> Int { @cpu_delta_ns }
+  spec fn tells_of_birth(self) -> Bool { false }
+  spec fn is_packed_in(self, bytes: [u8]) -> Bool { is_packed_group(self, bytes) }
+}
+
+// Where each field starts in a packed group record. Numbers are little-endian.
 const figures_alive_at = 0
 const figures_exits_at = 8
 const figures_memory_at = 16
@@ -111,13 +108,4 @@ pub fn unpack_all_groups(bytes: [u8]) -> List<GroupRecord> fails BadGroupRecord 
   }
 
   unpacked
-}
-
-pub GroupRecord is Report {
-  fn pack(self, edit out: [u8]) { GroupRecord.pack(self, edit out) }
-
-  spec fn row_number(self) -> Int { @figures.group + 1 }
-  spec fn reported_ns(self) -> Int { @cpu_delta_ns }
-  spec fn tells_of_birth(self) -> Bool { false }
-  spec fn is_packed_in(self, bytes: [u8]) -> Bool { is_packed_group(self, bytes) }
 }

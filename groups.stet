@@ -79,36 +79,3 @@ fn adjust_memory(edit sum: i128, removed: u64, added: u64) -> u64 {
   sum += i128(added) - i128(removed)
   u64(min(sum, i128(u64.max_value())))
 }
-
-pub Figures is Row {
-  Record = GroupRecord
-
-  fn rows_in(table: TaskTable) -> read Rows<Figures> { table.groups.rows }
-  fn take_view(edit table: TaskTable) -> Position { table.groups.rows.history.take_view() }
-
-  // A group is there from the start, and never ends.
-  fn is_alive(self) -> Bool { true }
-
-  fn snapshot_record(self) -> GroupRecord? {
-    if self == (Figures { group: @group }) { return none }
-    GroupRecord { figures: self, cpu_delta_ns: @cpu_ns }
-  }
-
-  fn poll_record(self, before: Figures) -> GroupRecord? {
-    if self == before { return none }
-    cpu_delta_ns = @cpu_ns.checked_sub(before.cpu_ns) else not_this_tables_cursor()
-    GroupRecord { figures: self, cpu_delta_ns }
-  }
-
-  spec fn number(self) -> Int { @group + 1 }
-  spec fn charged_ns(self) -> Int { @cpu_ns }
-  spec fn is_permanent() -> Bool { true }
-  spec fn is_first_in(self, slot: Int) -> Bool { @group == slot and is_all_zero(self) }
-
-  spec fn spares_others(before: TaskTable, after: TaskTable) -> Bool {
-    identical(after.task_rows, before.task_rows)
-  }
-
-  spec fn listing(self) -> GroupRecord? { group_listing(self) }
-  spec fn difference(self, before: Figures?) -> GroupRecord? { group_difference(before, self) }
-}

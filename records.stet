@@ -1,154 +1,19 @@
-// What a monitor is told about a task, and how that's packed into bytes.
+// What a task's record and a group's have in common.
 
 part of taskwatch
 
-// Ids count up from 1, and are never used again.
-pub type TaskId = u64
-
-// The parent of a task that has none.
-pub const no_parent: TaskId = 0
-
-pub type State = runnable | running | sleeping | blocked | stopped | exited(i32)
-
-// Groups are numbered from 0.
-pub type GroupId = u16
-
-// `cpu_ns` is all of the task's time, even what it was charged while it was in other groups.
-pub data Status {
-  id: TaskId,
-  parent: TaskId,
-  state: State,
-  cpu_ns: u64,
-  memory_bytes: u64,
-  group: GroupId = 0,
-}
-
-pub fn Status.is_alive(self) -> Bool { @state is not :exited(_) }
-
-// Why a task is being reported. A snapshot has only `listed`, and a poll has only the others.
-pub type Event = listed | born | changed | exited | born_and_exited
-
-// `cpu_delta_ns` is the part of the task's processor time that its cursor hadn't reported yet.
-pub data Record { event: Event, status: Status, cpu_delta_ns: u64 }
-
+// The size in bytes of a packed record of either kind.
 pub const record_size = 48
 
-// Where each field starts in a packed record. Numbers are little-endian.
-const id_at = 0
-const parent_at = 8
-const cpu_at = 16
-const cpu_delta_at = 24
-const memory_at = 32
-const exit_code_at = 40
-const state_at = 44
-const event_at = 45
-const group_at = 46
+// What a monitor is told about a row.
+internal trait Report: Plain + Equal {
+  pack(self, edit out: [u8])
+    require out.size == record_size
 
-pub Status is Row {
-  Record = Record
-
-  fn rows_in(table: TaskTable) -> read Rows<Status> { table.task_rows }
-  fn take_view(edit table: TaskTable) -> Position { table.task_rows.history.take_view() }
-  fn is_alive(self) -> Bool { Status.is_alive(self) }
-
-  fn snapshot_record(self) -> Record? {
-    if not @is_alive() { return none }
-    Record { event: :listed, status: self, cpu_delta_ns: @cpu_ns }
-  }
-
-  fn poll_record(self, before: Status) -> Record? {
-    if before.is_alive() { change_record(before, self) } else { birth_record(self) }
-  }
-
-  spec fn number(self) -> Int { @id }
-  spec fn charged_ns(self) -> Int { @cpu_ns }
-  spec fn is_permanent() -> Bool { false }
-  spec fn is_first_in(self, _slot: Int) -> Bool { not @is_alive() }
-
-  spec fn spares_others(before: TaskTable, after: TaskTable) -> Bool {
-    identical(after.groups, before.groups)
-  }
-
-  spec fn listing(self) -> Record? { task_listing(self) }
-  spec fn difference(self, before: Status?) -> Record? { task_difference(before, self) }
-}
-
-fn birth_record(status: Status) -> Record {
-  event: Event = if status.is_alive() { :born } else { :born_and_exited }
-  Record { event, status, cpu_delta_ns: status.cpu_ns }
-}
-
-// Returns none for a task that changed and then changed back.
-fn change_record(before: Status, after: Status) -> Record? {
-  if after == before { return none }
-  Record {
-    event: if after.is_alive() { :changed } else { :exited },
-    status: after,
-    cpu_delta_ns: after.cpu_ns.checked_sub(before.cpu_ns) else not_this_tables_cursor(),
-  }
-}
-
-pub Record is Report {
-  fn pack(self, edit out: [u8]) { Record.pack(self, edit out) }
-
-  spec fn row_number(self) -> Int { @status.id }
-  spec fn reported_ns(self) -> Int { @cpu_delta_ns }
-  spec fn tells_of_birth(self) -> Bool { @event is :born | :born_and_exited }
-  spec fn is_packed_in(self, bytes: [u8]) -> Bool { is_packed(self, bytes) }
-}
-
-// The bytes weren't written by `pack`.
-pub data BadRecord {}
-
-BadRecord is Shown {
-  fn text(self) -> Text { "the bytes aren't a packed task record" }
-}
-
-// Writes every byte of `out`, so nothing that was in the buffer before can leak to a monitor.
-pub fn Record.pack(self, edit out: [u8]) {
-  require out.size == record_size
-  claim is_packed(self, out)
-
-  exit_code: i32 = if @status.state is :exited(code) { code } else { 0 }
-  out.store_le64(id_at, @status.id)
-  out.store_le64(parent_at, @status.parent)
-  out.store_le64(cpu_at, @status.cpu_ns)
-  out.store_le64(cpu_delta_at, @cpu_delta_ns)
-  out.store_le64(memory_at, @status.memory_bytes)
-  out.store_le32(exit_code_at, u32.wrap(exit_code))
-  out[state_at] = state_code(@status.state)
-  out[event_at] = event_code(@event)
-  out.store_le16(group_at, @status.group)
-}
-
-// Reads one record, which has to be all of `bytes`.
-pub fn Record.unpack(bytes: [u8]) -> Record fails BadRecord {
-  claim never panics
-  claim every record: Record {
-    if is_packed(record, bytes) { succeeds and result == record }
-  }
-
-  // It refuses bytes of any other size, and never guesses at a state or an event.
-  claim if succeeds {
-    bytes.size == record_size
-      and bytes[state_at] == state_code(result.status.state)
-      and bytes[event_at] == event_code(result.event)
-  }
-
-  if bytes.size != record_size { fail BadRecord {} }
-  exit_code = i32.wrap(bytes.load_le32(exit_code_at))
-  Record {
-    event: event_of(bytes[event_at]) else fail BadRecord {},
-    status: Status {
-      id: bytes.load_le64(id_at),
-      parent: bytes.load_le64(parent_at),
-      state: state_of(bytes[state_at], exit_code) else fail BadRecord {},
-      cpu_ns: bytes.load_le64(cpu_at),
-      memory_bytes: bytes.load_le64(memory_at),
-      group: bytes.load_le16(group_at),
-    },
-    cpu_delta_ns: bytes.load_le64(cpu_delta_at),
-  }
+  spec row_number(self) -> Int
+  spec reported_ns(self) -> Int
+  spec tells_of_birth(self) -> Bool
+  spec is_packed_in(self, bytes: [u8]) -> Bool
 }
 
 // The bytes are these records, end to end.
@@ -156,88 +21,4 @@ pub spec fn are_packed<P: Report>(records: [P], bytes: [u8]) -> Bool {
   bytes.size == records.size * record_size and every i, record in records {
     record.is_packed_in(bytes[i * record_size..(i + 1) * record_size])
   }
-}
-
-// This is the README's layout.
-spec fn is_packed(record: Record, bytes: [u8]) -> Bool {
-  opaque
-  status = record.status
-  bytes.size == 48
-    and little_endian(bytes[0..8]) == status.id
-    and little_endian(bytes[8..16]) == status.parent
-    and little_endian(bytes[16..24]) == status.cpu_ns
-    and little_endian(bytes[24..32]) == record.cpu_delta_ns
-    and little_endian(bytes[32..40]) == status.memory_bytes
-    and little_endian(bytes[40..44])
-      == if status.state is :exited(code) { u32.wrap(code) } else { 0 }
-    and bytes[44] == state_code(status.state)
-    and bytes[45] == event_code(record.event)
-    and little_endian(bytes[46..48]) == status.group
-}
-
-// Reads records that lie end to end. It fails if the last one is cut off.
-pub fn unpack_all(bytes: [u8]) -> List<Record> fails BadRecord {
-  claim every records: List<Record> {
-    if are_packed(records, bytes) { succeeds and result == records }
-  }
-
-  // It skips nothing that `unpack` would refuse.
-  claim if succeeds {
-    bytes.size == result.size * record_size and every i, record in result {
-      Record.unpack(bytes[i * record_size..(i + 1) * record_size]) returns one and one == record
-    }
-  }
-
-  spec chunks = bytes.chunks(record_size).remaining()
-  prove every records: List<Record> {
-    if are_packed(records, bytes) {
-      chunks.size == records.size and every i, chunk in chunks { is_packed(records[i], chunk) }
-    }
-  }
-
-  unpacked = bytes.chunks(record_size).map(chunk => Record.unpack(chunk))
-  prove unpacked.size == chunks.size
-  prove every i, chunk in chunks {
-    Record.unpack(chunk) returns record and record == unpacked[i]
-  }
-
-  unpacked
-}
-
-// No code is 0, so a part of a buffer that was never filled isn't mistaken for a record. Nor is
-// any 255, which marks a group's.
-table state_code(state: State) -> u8 {
-  :runnable  => 1
-  :running   => 2
-  :sleeping  => 3
-  :blocked   => 4
-  :stopped   => 5
-  :exited(_) => 6
-}
-
-table state_of(code: u8, exit_code: i32) -> State? {
-  1 | _ => :runnable
-  2 | _ => :running
-  3 | _ => :sleeping
-  4 | _ => :blocked
-  5 | _ => :stopped
-  6 | _ => :exited(exit_code)
-  _ | _ => none
-}
-
-table event_code(event: Event) -> u8 {
-  :listed          => 1
-  :born            => 2
-  :changed         => 3
-  :exited          => 4
-  :born_and_exited => 5
-}
-
-table event_of(code: u8) -> Event? {
-  1    => :listed
-  2    => :born
-  3    => :changed
-  4    => :exited
-  5    => :born_and_exited
-  else => none
 }

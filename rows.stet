@@ -1,4 +1,7 @@
 // A list of rows that monitors can watch, with the history that lets them.
+//
+// There are two kinds of row, which are laid out alike. task_rows.stet and group_rows.stet have the
+// rows themselves, and task_records.stet and group_records.stet have what's reported about them.
 
 part of taskwatch
 
@@ -32,17 +35,6 @@ internal trait Row: Plain + Equal {
   // What a snapshot and a poll ought to give. The claims compare the code above with these.
   spec listing(self) -> Self.Record?
   spec difference(self, before: Self?) -> Self.Record?
-}
-
-// What a monitor is told about a row.
-internal trait Report: Plain + Equal {
-  pack(self, edit out: [u8])
-    require out.size == record_size
-
-  spec row_number(self) -> Int
-  spec reported_ns(self) -> Int
-  spec tells_of_birth(self) -> Bool
-  spec is_packed_in(self, bytes: [u8]) -> Bool
 }
 
 type Rows<R: Row> {

@@ -2,7 +2,9 @@
 
 pub module
 
-part cursors, group_records, groups, history, ledger, promises, records, rows
+part cursors, groups, history, ledger, promises, records, rows
+part task_rows, task_records
+part group_rows, group_records
 part proofs/figures
 part proofs/kinds
 part proofs/plans
