@@ -94,18 +94,5 @@ pub fn unpack_all_groups(bytes: [u8]) -> List<GroupRecord> fails BadGroupRecord 
   // It refuses any bytes that `pack` couldn't have written.
   claim if succeeds { are_packed(result, bytes) }
 
-  spec chunks = bytes.chunks(record_size).remaining()
-  prove every records: List<GroupRecord> {
-    if are_packed(records, bytes) {
-      chunks.size == records.size
-        and every i, chunk in chunks { is_packed_group(records[i], chunk) }
-    }
-  }
-
-  unpacked = bytes.chunks(record_size).map(chunk => GroupRecord.unpack(chunk))
-  prove every i, chunk in chunks {
-    GroupRecord.unpack(chunk) returns record and record == unpacked[i]
-  }
-
-  unpacked
+  unpack_run(bytes, GroupRecord.unpack)
 }

@@ -22,3 +22,29 @@ pub spec fn are_packed<P: Report>(records: [P], bytes: [u8]) -> Bool {
     record.is_packed_in(bytes[i * record_size..(i + 1) * record_size])
   }
 }
+
+// Reads records of one kind that lie end to end. `unpack` refuses the last if it's cut off.
+fn unpack_run<P: Report, E>(bytes: [u8], unpack: pure fn([u8]) -> P fails E) -> List<P> fails E {
+  claim every records: List<P> {
+    if are_packed(records, bytes) { succeeds and result == records }
+  }
+
+  claim if succeeds {
+    bytes.size == result.size * record_size and every i, record in result {
+      unpack(bytes[i * record_size..(i + 1) * record_size]) returns one and one == record
+    }
+  }
+
+  spec chunks = bytes.chunks(record_size).remaining()
+  prove every records: List<P> {
+    if are_packed(records, bytes) {
+      chunks.size == records.size and every i, chunk in chunks { records[i].is_packed_in(chunk) }
+    }
+  }
+
+  unpacked = bytes.chunks(record_size).map(chunk => unpack(chunk))
+  prove unpacked.size == chunks.size
+  prove every i, chunk in chunks { unpack(chunk) returns record and record == unpacked[i] }
+
+  unpacked
+}

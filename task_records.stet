@@ -112,20 +112,7 @@ pub fn unpack_all(bytes: [u8]) -> List<Record> fails BadRecord {
     }
   }
 
-  spec chunks = bytes.chunks(record_size).remaining()
-  prove every records: List<Record> {
-    if are_packed(records, bytes) {
-      chunks.size == records.size and every i, chunk in chunks { is_packed(records[i], chunk) }
-    }
-  }
-
-  unpacked = bytes.chunks(record_size).map(chunk => Record.unpack(chunk))
-  prove unpacked.size == chunks.size
-  prove every i, chunk in chunks {
-    Record.unpack(chunk) returns record and record == unpacked[i]
-  }
-
-  unpacked
+  unpack_run(bytes, Record.unpack)
 }
 
 // No code is 0, so a part of a buffer that was never filled isn't mistaken for a record. Nor is
