@@ -36,14 +36,15 @@ pub type CursorOn<R: Row> {
   now: ProofOnly<Ledger<R>>,
 }
 
-type Pass<R: Row> = snapshot(Listing) | poll(Changes<R>)
+type Pass<R: Row> = snapshot(Listing) | poll(Polling<R>)
 
-// A snapshot visits the slots in order. `walk` is how far back it has followed this one's versions.
+// A snapshot's place. It visits the slots in order, and `walk` is how far back it has followed this
+// one's versions.
 type Listing { slot: Size = 0, slot_count: Size, walk: Position? = none }
 
-// A poll visits the entries that were saved between the last view, `since`, and the new one. `walk`
-// is how far forward it has followed the versions of the row whose first entry is `at`.
-type Changes<R: Row> {
+// A poll's place. It visits the entries that were saved between the last view, `since`, and the new
+// one. `walk` is how far forward it has followed the versions of the row whose first entry is `at`.
+type Polling<R: Row> {
   since: Position,
   at: Position,
   walk: Position? = none,
@@ -54,7 +55,7 @@ type Changes<R: Row> {
 pub fn CursorOn.is_done(self) -> Bool {
   match @pass {
     :snapshot(listing) => listing.slot >= listing.slot_count
-    :poll(changes) => changes.at >= @view
+    :poll(polling) => polling.at >= @view
   }
 }
 
@@ -62,7 +63,7 @@ pub fn CursorOn.is_done(self) -> Bool {
 fn CursorOn.oldest_needed(self) -> Position {
   match @pass {
     :snapshot(_) => @view
-    :poll(changes) => changes.at
+    :poll(polling) => polling.at
   }
 }
 
@@ -72,7 +73,7 @@ pub fn TaskTable.open(edit self) -> Cursor {
   claim never allocates
   claim never panics
   claim result.totals == @totals and @lag(result) == 0 and not @has_lost(result)
-  claim @owns(result) and result.tasks() == @tasks()
+  claim @owns(result) and result.rows() == @tasks()
   claim is_snapshot(result.owed(), @tasks())
   claim @steps_left(result) <= @task_rows.slots.size
   claim @totals.exited_cpu_ns + reported_ns(result.owed()) == @totals.cpu_ns
@@ -140,7 +141,7 @@ pub fn TaskTable.poll<R: Row>(edit self, edit cursor: CursorOn<R>) fails ReadErr
   if not cursor.is_done() { fail :unfinished }
   now = R.rows_in(self).history.ledger
   proof if @owns(cursor) { poll_plan_is_right(cursor.now, now) }
-  pass: Pass<R> = :poll(Changes { since: cursor.view, at: cursor.view, before: cursor.now })
+  pass: Pass<R> = :poll(Polling { since: cursor.view, at: cursor.view, before: cursor.now })
   cursor = CursorOn { totals: @totals, view: R.take_view(edit self), pass, now }
 }
 
@@ -221,7 +222,7 @@ fn Rows.step(self, edit cursor: CursorOn<R>) -> R.Record? {
 
   match edit cursor.pass {
     :snapshot(listing) => @list_step(edit listing, cursor.view, cursor.now)
-    :poll(changes) => @poll_step(edit changes, cursor.view, cursor.now)
+    :poll(polling) => @poll_step(edit polling, cursor.view, cursor.now)
   }
 }
 
@@ -267,38 +268,38 @@ fn Rows.list_step(
 // Goes forward one version of a row, or reports the row if that reaches the view's version.
 fn Rows.poll_step(
   self,
-  edit changes: Changes<R>,
+  edit polling: Polling<R>,
   view: Position,
   now: ProofOnly<Ledger<R>>,
 ) -> R.Record? {
-  spec was = old changes
+  spec was = old polling
   spec is_owned = @has_view(view, now) and is_poll_in_step(was, now)
 
-  require changes.at < view
-  proved require @history.reaches(changes.at)
+  require polling.at < view
+  proved require @history.reaches(polling.at)
 
-  claim changes.since == was.since
-    and identical(changes.before, was.before)
-    and changes.at >= was.at
-  claim if is_owned { is_poll_step(was, changes, result, now) }
+  claim polling.since == was.since
+    and identical(polling.before, was.before)
+    and polling.at >= was.at
+  claim if is_owned { is_poll_step(was, polling, result, now) }
 
   // With the table's own cursor, it doesn't panic.
   claim if is_owned { not_this_tables_cursor never called }
 
   proof if is_owned {
-    at = changes.walk else changes.at
-    ring_has_change(@history, changes.at)
+    at = polling.walk else polling.at
+    ring_has_change(@history, polling.at)
     ring_has_change(@history, at)
     next_at = @history.at(at).next
     if next_at != not_saved { ring_has_change(@history, next_at) }
-    prove @history.ledger.changes[changes.at] == now.changes[changes.at]
+    prove @history.ledger.changes[polling.at] == now.changes[polling.at]
     prove @history.ledger.changes[at] == now.changes[at]
-    first_entry_has_last_view(changes.before, now, changes.at)
+    first_entry_has_last_view(polling.before, now, polling.at)
     walk_forward_finds_view(now, @history.ledger, at, next_at)
   }
 
-  if changes.at < view - prefetch_distance {
-    ahead = @history.at(changes.at + prefetch_distance)
+  if polling.at < view - prefetch_distance {
+    ahead = @history.at(polling.at + prefetch_distance)
     if ahead.next == not_saved {
       @slots.prefetch(ahead.slot)
     } else {
@@ -306,17 +307,17 @@ fn Rows.poll_step(
     }
   }
 
-  first = @history.at(changes.at)
+  first = @history.at(polling.at)
   before = first.version.status
 
   // A row that already has an entry in this poll was reported from that one. An entry that holds
   // a dead row is the birth of the slot's next row, so it's always that row's first.
-  if before.is_alive() and first.version.previous >= changes.since {
-    changes.at += 1
+  if before.is_alive() and first.version.previous >= polling.since {
+    polling.at += 1
     return none
   }
 
-  next = @history.at(changes.walk else changes.at).next
+  next = @history.at(polling.walk else polling.at).next
   after = if next == not_saved {
     @current(first.slot).status
   } else {
@@ -324,12 +325,12 @@ fn Rows.poll_step(
   }
 
   if next != not_saved and next < view and after.is_alive() {
-    changes.walk = next
+    polling.walk = next
     return none
   }
 
-  changes.walk = none
-  changes.at += 1
+  polling.walk = none
+  polling.at += 1
   after.poll_record(before)
 }
 

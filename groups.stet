@@ -64,7 +64,8 @@ fn Groups.leave(edit self, group: GroupId, task_bytes: u64, has_exited: Bool) {
   @rows.set(group, Figures { ..figures, alive: figures.alive - 1, exits, memory_bytes })
 }
 
-fn Groups.resize_task(edit self, group: GroupId, old_bytes: u64, new_bytes: u64) {
+// Counts a change in the memory of one of the group's tasks.
+fn Groups.change_memory(edit self, group: GroupId, old_bytes: u64, new_bytes: u64) {
   proved require @has(group) and old_bytes <= @memory_sums[group] <= 1 << 100
 
   figures = @rows.slots[group].status

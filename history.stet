@@ -37,8 +37,9 @@ const not_saved = -1
 // `previous` is where the slot's version before this one was saved.
 type Version<R: Row> { status: R, previous: Position = not_saved }
 
-// `next` is where the slot's version after this one was saved, if it has been. Snapshots follow a
-// slot's versions back by `previous`, and polls follow a task's forward by `next`.
+// A saved version of a task's slot or a group's. `next` is where the slot's version after this one
+// was saved, if it has been. Snapshots follow a slot's versions back by `previous`, and polls
+// follow a row's forward by `next`.
 type Entry<R: Row> { version: Version<R>, slot: u32, next: Position = not_saved }
 
 type History<R: Row> {
@@ -50,7 +51,8 @@ type History<R: Row> {
   ledger: ProofOnly<Ledger<R>>,
 } where ring.size.is_power_of_two()
 
-// Code can't compare ledgers, which only proofs keep.
+// Code can't compare ledgers, which only proofs keep, so this lists every other field by hand. Add
+// any new field here too, or `==` on tables will silently ignore it.
 History<R: Row> is Equal {
   fn equals(self, other: History<R>) -> Bool {
     @ring == other.ring

@@ -14,7 +14,7 @@ spec fn Rows.owns(self, cursor: CursorOn<R>) -> Bool {
 // Every row that had ever lived at the moment that the cursor presents, as it was then.
 pub spec fn CursorOn.rows(self) -> [R] { @now.rows }
 
-// The same, by the name that reads better for a task cursor.
+// Another name for `rows`, which callers' claims may use. The package's own don't.
 pub spec fn CursorOn.tasks(self) -> [R] { @rows() }
 
 // The records that the cursor has yet to give, in order. Only the cursor decides them, so nothing
@@ -24,7 +24,7 @@ pub spec fn CursorOn.owed(self) -> [R.Record] {
 
   match @pass {
     :snapshot(listing) => records_from(snapshot_plan(@now, listing.slot_count), listing.slot)
-    :poll(changes) => records_from(poll_plan(changes.before, @now), changes.at)
+    :poll(polling) => records_from(poll_plan(polling.before, @now), polling.at)
   }
 }
 
@@ -32,7 +32,7 @@ pub spec fn CursorOn.owed(self) -> [R.Record] {
 pub spec fn TaskTable.lag<R: Row>(self, cursor: CursorOn<R>) -> Int { R.rows_in(self).lag(cursor) }
 
 spec fn Rows.lag(self, cursor: CursorOn<R>) -> Int {
-  @history.end - if cursor.pass is :poll(changes) { changes.at } else { cursor.view }
+  @history.end - if cursor.pass is :poll(polling) { polling.at } else { cursor.view }
 }
 
 pub spec fn TaskTable.history_size(self) -> Int { @task_rows.history.ring.size }
@@ -69,11 +69,12 @@ spec fn Rows.steps_left(self, cursor: CursorOn<R>) -> Int {
   match cursor.pass {
     :snapshot(listing) =>
       listing.slot_count - listing.slot + links_back(listing, cursor.view, @history.ledger)
-    :poll(changes) => cursor.view - changes.at + links_forward(changes, cursor.now)
+    :poll(polling) => cursor.view - polling.at + links_forward(polling, cursor.now)
   }
 }
 
-// The records list each of these rows that's alive exactly once, and nothing else.
+// The records list each of these rows that has a listing exactly once, and nothing else. A task has
+// one if it's alive, and a group if its figures aren't all zero.
 pub spec fn is_snapshot<R: Row>(records: [R.Record], rows: [R]) -> Bool {
   are_just(records, rows.map(row => row.listing()))
 }

@@ -85,7 +85,7 @@ pub fn take_snapshot(edit table: TaskTable, turns: [Turn]) -> (Cursor, List<Reco
 
 // The cursor presents the table as it stood then, and has been read to its end.
 spec fn is_caught_up_with(then: TaskTable, cursor: Cursor) -> Bool {
-  cursor.is_done() and cursor.tasks() == then.tasks() and cursor.totals == then.totals
+  cursor.is_done() and cursor.rows() == then.tasks() and cursor.totals == then.totals
 }
 
 // A poll tells of each task that differs from the last view exactly once, and of no others. Its
@@ -101,7 +101,7 @@ pub fn take_poll(edit table: TaskTable, edit cursor: Cursor, turns: [Turn]) -> L
   }
 
   claim if succeeds {
-    is_poll(result, (old cursor).tasks(), (old table).tasks())
+    is_poll(result, (old cursor).rows(), (old table).tasks())
       and (old cursor).totals.cpu_ns + reported_ns(result) == (old table).totals.cpu_ns
       and is_caught_up_with(old table, cursor)
       and table.owns(cursor)

@@ -52,6 +52,9 @@ fn Rows.new(take slots: List<Version<R>>, history_size: HistorySize) -> Rows<R> 
   proved require are_fresh(slots)
 
   history = History.new(history_size, slots)
+
+  // Fresh slots are all alike, so the first speaks for the rest. Every group is alive from the
+  // start, and every task's slot starts out vacant.
   slots_used = if slots[0].status.is_alive() { slots.size } else { 0 }
   Rows { slots, history, slots_used }
 }

@@ -468,7 +468,7 @@ pub fn TaskTable.set_memory(edit self, task: Task, memory_bytes: u64) fails Refu
 
   status = @status(task) else fail :no_such_task
   @task_rows.set(task.slot, Status { ..status, memory_bytes })
-  @groups.resize_task(status.group, status.memory_bytes, memory_bytes)
+  @groups.change_memory(status.group, status.memory_bytes, memory_bytes)
 }
 
 // Has an older task adopt this one, as init adopts an orphan.

@@ -72,7 +72,7 @@ spec fn is_in_step<R: Row>(cursor: CursorOn<R>, ledger: Ledger<R>, newest_view: 
     and begins_with(ledger, cursor.now)
     and match cursor.pass {
       :snapshot(listing) => is_listing_in_step(listing, cursor.view, ledger)
-      :poll(changes) => is_poll_in_step(changes, cursor.now)
+      :poll(polling) => is_poll_in_step(polling, cursor.now)
     }
 }
 

@@ -43,13 +43,13 @@ spec fn poll_plan<R: Row>(before: Ledger<R>, now: Ledger<R>) -> [R.Record?] {
   range_list(0, now.changes.size).map(at => poll_item(before, now, at))
 }
 
-spec fn is_poll_in_step<R: Row>(changes: Changes<R>, now: Ledger<R>) -> Bool {
-  begins_with(now, changes.before)
-    and changes.since == changes.before.changes.size
-    and changes.since <= changes.at <= now.changes.size
-    and if changes.walk is some(at) {
-      changes.at < at < now.changes.size
-        and first_change(now.changes, changes.since, now.changes[at].status.number()) == changes.at
+spec fn is_poll_in_step<R: Row>(polling: Polling<R>, now: Ledger<R>) -> Bool {
+  begins_with(now, polling.before)
+    and polling.since == polling.before.changes.size
+    and polling.since <= polling.at <= now.changes.size
+    and if polling.walk is some(at) {
+      polling.at < at < now.changes.size
+        and first_change(now.changes, polling.since, now.changes[at].status.number()) == polling.at
     } else {
       true
     }
@@ -57,32 +57,32 @@ spec fn is_poll_in_step<R: Row>(changes: Changes<R>, now: Ledger<R>) -> Bool {
 
 // A step follows one link forward, or else gives the entry's item of the plan and moves on by one.
 spec fn is_poll_step<R: Row>(
-  was: Changes<R>,
-  changes: Changes<R>,
+  was: Polling<R>,
+  polling: Polling<R>,
   record: R.Record?,
   now: Ledger<R>,
 ) -> Bool {
   require is_poll_in_step(was, now), was.at < now.changes.size
 
-  is_poll_in_step(changes, now)
-    and if changes.walk is some(at) {
-      changes.at == was.at
+  is_poll_in_step(polling, now)
+    and if polling.walk is some(at) {
+      polling.at == was.at
         and now.changes[at].saved.previous == (was.walk else was.at)
         and record is none
     } else {
-      changes.at == was.at + 1
+      polling.at == was.at + 1
         and is_walk_over(was, now)
         and record == poll_item(was.before, now, was.at)
     }
 }
 
 // The entry isn't its row's first, or the walk has reached that row's last.
-spec fn is_walk_over<R: Row>(changes: Changes<R>, now: Ledger<R>) -> Bool {
-  require is_poll_in_step(changes, now), changes.at < now.changes.size
+spec fn is_walk_over<R: Row>(polling: Polling<R>, now: Ledger<R>) -> Bool {
+  require is_poll_in_step(polling, now), polling.at < now.changes.size
 
-  number = now.changes[changes.at].status.number()
-  first_change(now.changes, changes.since, number) != changes.at
-    or now.latest.get(number - 1) == (changes.walk else changes.at)
+  number = now.changes[polling.at].status.number()
+  first_change(now.changes, polling.since, number) != polling.at
+    or now.latest.get(number - 1) == (polling.walk else polling.at)
 }
 
 proof fn poll_plan_is_right<R: Row>(before: Ledger<R>, now: Ledger<R>) {

@@ -20,19 +20,19 @@ spec fn links_back<R: Row>(listing: Listing, view: Int, ledger: Ledger<R>) -> In
 }
 
 // A poll follows a link to each entry but its row's first.
-spec fn is_link_forward<R: Row>(changes: Changes<R>, now: Ledger<R>, at: Int) -> Bool {
-  if not 0 <= changes.since <= at < now.changes.size { return false }
-  first = first_change(now.changes, changes.since, now.changes[at].status.number())
-  first < at and (first > changes.at or (first == changes.at and at > (changes.walk else first)))
+spec fn is_link_forward<R: Row>(polling: Polling<R>, now: Ledger<R>, at: Int) -> Bool {
+  if not 0 <= polling.since <= at < now.changes.size { return false }
+  first = first_change(now.changes, polling.since, now.changes[at].status.number())
+  first < at and (first > polling.at or (first == polling.at and at > (polling.walk else first)))
 }
 
-spec fn links_forward<R: Row>(changes: Changes<R>, now: Ledger<R>) -> Int {
+spec fn links_forward<R: Row>(polling: Polling<R>, now: Ledger<R>) -> Int {
   opaque
 
-  claim 0 <= result <= max(0, now.changes.size - changes.since)
-  claim if changes.at >= now.changes.size { result == 0 }
+  claim 0 <= result <= max(0, now.changes.size - polling.since)
+  claim if polling.at >= now.changes.size { result == 0 }
 
-  range_list(changes.since, now.changes.size).sum(at => one_if(is_link_forward(changes, now, at)))
+  range_list(polling.since, now.changes.size).sum(at => one_if(is_link_forward(polling, now, at)))
 }
 
 spec fn one_if(is_true: Bool) -> Int {
@@ -73,25 +73,25 @@ proof fn list_step_is_one_step<R: Row>(
 }
 
 proof fn poll_step_is_one_step<R: Row>(
-  was: Changes<R>,
-  changes: Changes<R>,
+  was: Polling<R>,
+  polling: Polling<R>,
   record: R.Record?,
   now: Ledger<R>,
 ) {
-  about is_poll_step(was, changes, record, now)
+  about is_poll_step(was, polling, record, now)
 
   require is_poll_in_step(was, now), was.at < now.changes.size
-  require is_poll_step(was, changes, record, now), changes.since == was.since
+  require is_poll_step(was, polling, record, now), polling.since == was.since
 
-  claim links_forward(was, now) == links_forward(changes, now) + one_if(changes.walk is not none)
+  claim links_forward(was, now) == links_forward(polling, now) + one_if(polling.walk is not none)
 
   positions = range_list(was.since, now.changes.size)
-  if changes.walk is some(to) {
+  if polling.walk is some(to) {
     sum_differs_at(
       positions,
       to - was.since,
       at => one_if(is_link_forward(was, now, at)),
-      at => one_if(is_link_forward(changes, now, at)),
+      at => one_if(is_link_forward(polling, now, at)),
     )
   }
 }
