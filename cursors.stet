@@ -77,6 +77,7 @@ pub fn TaskTable.open(edit self) -> Cursor {
   claim is_snapshot(result.owed(), @tasks())
   claim @steps_left(result) <= @task_rows.slots.size
   claim @totals.exited_cpu_ns + reported_ns(result.owed()) == @totals.cpu_ns
+  claim Status.spares_others(old self, self)
 
   @task_rows.open(@totals)
 }
@@ -92,6 +93,7 @@ pub fn TaskTable.open_groups(edit self) -> GroupCursor {
   claim is_snapshot(result.owed(), @all_figures()) and are_by_number(result.owed())
   claim @steps_left(result) <= @all_figures().size
   claim reported_ns(result.owed()) == @totals.cpu_ns
+  claim Figures.spares_others(old self, self)
 
   @groups.rows.open(@totals)
 }

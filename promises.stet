@@ -1,6 +1,12 @@
-// The words in which the claims about cursors are written.
+// The words in which the claims about the table and its cursors are written.
 
 part of taskwatch
+
+// The latest status of every task that ever lived, in the order of their ids.
+pub spec fn TaskTable.tasks(self) -> [Status] { @task_rows.all() }
+
+// Each group's figures, in the order of their numbers.
+pub spec fn TaskTable.all_figures(self) -> [Figures] { @groups.rows.all() }
 
 // The cursor came from this table, or from an earlier state of it.
 pub spec fn TaskTable.owns<R: Row>(self, cursor: CursorOn<R>) -> Bool {

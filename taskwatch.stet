@@ -2,7 +2,7 @@
 
 pub module
 
-part cursors, groups, history, ledger, promises, records, rows
+part cursors, groups, history, ledger, promises, records, rows, table_rules
 part task_rows, task_records
 part group_rows, group_records
 part proofs/figures
@@ -64,49 +64,15 @@ pub type TaskTable {
   // The most entries that either history may grow to.
   pub readonly history_ceiling: HistorySize,
 }
+  // table_rules.stet spells out each of the rules that are named here.
   claim @tasks().size == @last_id and @task_rows.slots.size < 1 << 32
+  claim @totals_agree_with_tasks()
+  claim @totals_agree_with_slots()
+  claim @figures_agree_with_tasks()
+  claim @parents_are_older()
+  claim @vacant_slots_are_free()
 
-  // The totals agree with the tasks.
-  claim @totals.cpu_ns == charged_ns(@tasks())
-  claim @totals.cpu_ns == @totals.exited_cpu_ns + @tasks().sum(live_cpu_ns)
-  claim @totals.alive == @tasks().count(task => task.is_alive())
-  claim @totals.alive == @task_rows.slots.count(slot => slot.status.is_alive())
-  claim @totals.cpu_ns
-    == @totals.exited_cpu_ns + @task_rows.slots.sum(slot => live_cpu_ns(slot.status))
-
-  // The groups' figures agree with the tasks, and their times add up to the total.
-  claim every task in @tasks() { task.group < @all_figures().size }
-  claim every group, figures in @all_figures() {
-    figures.alive == alive_in(@tasks(), group)
-      and figures.exits == exits_in(@tasks(), group)
-      and figures.memory_bytes == min(memory_in(@tasks(), group), (1 << 64) - 1)
-      and @groups.memory_sums[group] == memory_in(@tasks(), group)
-  }
-
-  claim @totals.cpu_ns == charged_ns(@all_figures())
-
-  // A parent is older than its child, so a walk up the tree always ends.
-  claim every task in @tasks() { task.parent < task.id }
-
-  // A new task never takes a live task's slot.
-  claim @vacant.size == @task_rows.slots.size
-  claim every i in @totals.alive..@vacant.size {
-    @vacant[i] < @task_rows.slots.size and not @task_rows.slots[@vacant[i]].status.is_alive()
-  }
-
-  claim every i in @totals.alive..@vacant.size {
-    every j in @totals.alive..i { @vacant[i] != @vacant[j] }
-  }
-
-  // No processor time appears or vanishes, even when a task exits.
-  claim every pub method except [charge] { @totals.cpu_ns == old @totals.cpu_ns }
-
-  // Time stays in the group that it was charged in, whoever moves or exits.
-  claim every pub method except [charge] {
-    every group, was in (old self).all_figures() { @all_figures().get(group)?.cpu_ns == was.cpu_ns }
-  }
-
-  // No monitor or resize changes a task or a group, or what the kernel finds through its handle.
+  // Only the kernel changes a row, and only a charge changes a time.
   claim every pub method except [
     spawn,
     charge,
@@ -115,146 +81,26 @@ pub type TaskTable {
     set_parent,
     set_group,
     exit,
-  ] {
-    identical(@task_rows.slots, old @task_rows.slots)
-      and @tasks() == (old self).tasks()
-      and @all_figures() == (old self).all_figures()
-      and every task: Task { @status(task) == (old self).status(task) }
+  ] { @keeps_rows(old self) }
+
+  claim every pub method except [charge] { @keeps_times(old self) }
+
+  // Each of these holds of both histories, and of both kinds of cursor.
+  claim every pub method { @keeps_cursors_going(old self) }
+  claim every pub method { @saves_only_changes(old self) }
+  claim every pub method { @keeps_to_limits(old self) }
+  claim every pub method except [open, open_groups, poll] { @takes_no_view(old self) }
+  claim every pub method except [resize_history, resize_group_history] {
+    @keeps_history_sizes(old self)
   }
 
-  // No call spoils a cursor, however many there are.
+  // Here the two differ. A move changes two groups, so it may use two of their entries.
   claim every pub method {
-    every cursor: Cursor {
-      if (old self).owns(cursor) { @owns(cursor) }
-    }
+    @uses_entries(old self, most_for_tasks: 1, most_for_groups: 2)
   }
-
-  claim every pub method {
-    every cursor: GroupCursor {
-      if (old self).owns(cursor) { @owns(cursor) }
-    }
-  }
-
-  // A cursor has to start over just when it has fallen further behind than the size that its
-  // history has now, and then for good.
-  claim every pub method {
-    every cursor: Cursor {
-      @has_lost(cursor) == ((old self).has_lost(cursor) or @lag(cursor) > @history_size())
-    }
-  }
-
-  claim every pub method {
-    every cursor: GroupCursor {
-      @has_lost(cursor) == ((old self).has_lost(cursor) or @lag(cursor) > @group_history_size())
-    }
-  }
-
-  // A call adds a step to a cursor's work only by using an entry, so a snapshot can't go on
-  // forever.
-  claim every pub method {
-    every cursor: Cursor {
-      if (old self).owns(cursor) {
-        @steps_left(cursor) - (old self).steps_left(cursor)
-          <= if cursor.pass is :snapshot(_) {
-            @task_rows.history.end - old @task_rows.history.end
-          } else {
-            0
-          }
-      }
-    }
-  }
-
-  claim every pub method {
-    every cursor: GroupCursor {
-      if (old self).owns(cursor) {
-        @steps_left(cursor) - (old self).steps_left(cursor)
-          <= if cursor.pass is :snapshot(_) {
-            @groups.rows.history.end - old @groups.rows.history.end
-          } else {
-            0
-          }
-      }
-    }
-  }
-
-  // A call that changes no task uses no history. A task uses only one entry for each view, as
-  // `matches_ledger` says, and only a reader takes a view.
-  claim every pub method except [open, poll] {
-    @task_rows.history.newest_view == old @task_rows.history.newest_view
-  }
-  claim every pub method {
-    @tasks() != (old self).tasks() or @task_rows.history.end == old @task_rows.history.end
-  }
-
-  // The same goes for the groups, and only a reader of groups takes a view of them.
-  claim every pub method except [open_groups, poll] {
-    @groups.rows.history.newest_view == old @groups.rows.history.newest_view
-  }
-
-  claim every pub method {
-    @all_figures() != (old self).all_figures()
-      or @groups.rows.history.end == old @groups.rows.history.end
-  }
-
-  // A history keeps its size until it's resized.
-  claim every pub method except [resize_history] { @history_size() == (old self).history_size() }
-  claim every pub method except [resize_group_history] {
-    @group_history_size() == (old self).group_history_size()
-  }
-
-  // No call grows a history past the ceiling, or moves the ceiling.
-  claim every pub method {
-    @history_ceiling == old @history_ceiling
-      and @history_size() <= max((old self).history_size(), @history_ceiling)
-      and @group_history_size() <= max((old self).group_history_size(), @history_ceiling)
-  }
-
-  // The table keeps its size, and no call uses more than one entry.
-  claim every pub method {
-    @task_rows.slots.size == old @task_rows.slots.size
-      and old @task_rows.history.end <= @task_rows.history.end <= old @task_rows.history.end + 1
-  }
-
-  // The same goes for the groups, but a move changes two groups.
-  claim every pub method {
-    @all_figures().size == (old self).all_figures().size
-      and old @groups.rows.history.end
-        <= @groups.rows.history.end
-        <= old @groups.rows.history.end + 2
-  }
-
   claim every pub method except [set_group] {
-    @groups.rows.history.end <= old @groups.rows.history.end + 1
+    @uses_entries(old self, most_for_tasks: 1, most_for_groups: 1)
   }
-
-spec fn alive_in(tasks: [Status], group: Int) -> Int {
-  tasks.count(task => task.group == group and task.is_alive())
-}
-
-spec fn exits_in(tasks: [Status], group: Int) -> Int {
-  tasks.count(task => task.group == group and not task.is_alive())
-}
-
-spec fn memory_in(tasks: [Status], group: Int) -> Int {
-  tasks.sum(task => if task.group == group and task.is_alive() { task.memory_bytes } else { 0 })
-}
-
-spec fn live_cpu_ns<R: Row>(status: R) -> Int {
-  if status.is_alive() { status.charged_ns() } else { 0 }
-}
-
-// The latest status of every task that ever lived, in the order of their ids.
-pub spec fn TaskTable.tasks(self) -> [Status] { @task_rows.all() }
-
-// Each group's figures, in the order of their numbers.
-pub spec fn TaskTable.all_figures(self) -> [Figures] { @groups.rows.all() }
-
-// This task has this status now, and every other is as it was in `before`.
-spec fn TaskTable.differs_by(self, before: TaskTable, task: Task, status: Status) -> Bool {
-  @tasks() == put(before.tasks(), task.id, status)
-    and @status(task) == (if status.is_alive() { some(status) } else { none })
-    and every other: Task { other == task or @status(other) == before.status(other) }
-}
 
 // A slot keeps its task's last status until another task moves in, so every vacant one looks
 // exited.
@@ -527,6 +373,7 @@ pub fn TaskTable.exit(edit self, task: Task, code: i32 = 0) fails Refusal {
 
   status = @status(task) else fail :no_such_task
   @task_rows.set(task.slot, Status { ..status, state: :exited(code) })
+  prove @tasks().sum(live_cpu_ns) == (old self).tasks().sum(live_cpu_ns) - status.cpu_ns
   @groups.leave(status.group, status.memory_bytes, has_exited: true)
   @totals.exited_cpu_ns += status.cpu_ns
   @totals.alive -= 1
