@@ -1,4 +1,7 @@
 // A task table for a simulated kernel, which monitors can read in small pieces while it changes.
+//
+// This file has the table, the kernel's calls and then the operator's resizes. A monitor's calls
+// are in cursors.stet.
 
 pub module
 
@@ -143,53 +146,6 @@ pub fn TaskTable.new(
     vacant: List.filled_by(max_tasks, slot => u32(slot)),
     history_ceiling,
   }
-}
-
-// Gives the tasks' history a new size. An open cursor carries on unless it's further behind than
-// that, or already had to start over. It allocates a new ring, and frees the old one. It refuses
-// to grow the history past `history_ceiling`.
-pub fn TaskTable.resize_history(edit self, size: RequestedSize) fails AboveCeiling {
-  claim terminates
-  claim never panics
-  claim succeeds == (size <= (old self).history_size() or size <= @history_ceiling)
-  claim if succeeds { @history_size() == size }
-  claim identical(self, TaskTable { ..old self, task_rows: @task_rows })
-  claim if fails or size == (old self).history_size() { identical(self, old self) }
-
-  @task_rows.history.resize(size, @history_ceiling)
-}
-
-// Does the same for the groups' history.
-pub fn TaskTable.resize_group_history(edit self, size: RequestedSize) fails AboveCeiling {
-  claim terminates
-  claim never panics
-  claim succeeds == (size <= (old self).group_history_size() or size <= @history_ceiling)
-  claim if succeeds { @group_history_size() == size }
-  claim identical(self, TaskTable { ..old self, groups: @groups })
-  claim if fails or size == (old self).group_history_size() { identical(self, old self) }
-
-  @groups.rows.history.resize(size, @history_ceiling)
-}
-
-pub fn TaskTable.is_alive(self, task: Task) -> Bool {
-  @task_rows.slots.get(task.slot) is some(slot)
-    and slot.status.id == task.id
-    and slot.status.is_alive()
-}
-
-// Returns a task's status as it is now, or none if it has exited.
-pub fn TaskTable.status(self, task: Task) -> Status? {
-  claim (result is not none) == @is_alive(task)
-  claim if result is some(status) { status.is_alive() and @tasks().get(task.id - 1) == status }
-
-  if @is_alive(task) { @task_rows.slots[task.slot].status } else { none }
-}
-
-// Returns a group's figures as they are now, or none if the table has no such group.
-pub fn TaskTable.figures(self, group: Int) -> Figures? {
-  claim result == @all_figures().get(group)
-
-  @groups.rows.slots.get(group)?.status
 }
 
 // Adds a runnable task that has used no processor time yet. Unless it's given a group, it takes its
@@ -378,4 +334,51 @@ pub fn TaskTable.exit(edit self, task: Task, code: i32 = 0) fails Refusal {
   @totals.exited_cpu_ns += status.cpu_ns
   @totals.alive -= 1
   @vacant[@totals.alive] = task.slot
+}
+
+pub fn TaskTable.is_alive(self, task: Task) -> Bool {
+  @task_rows.slots.get(task.slot) is some(slot)
+    and slot.status.id == task.id
+    and slot.status.is_alive()
+}
+
+// Returns a task's status as it is now, or none if it has exited.
+pub fn TaskTable.status(self, task: Task) -> Status? {
+  claim (result is not none) == @is_alive(task)
+  claim if result is some(status) { status.is_alive() and @tasks().get(task.id - 1) == status }
+
+  if @is_alive(task) { @task_rows.slots[task.slot].status } else { none }
+}
+
+// Returns a group's figures as they are now, or none if the table has no such group.
+pub fn TaskTable.figures(self, group: Int) -> Figures? {
+  claim result == @all_figures().get(group)
+
+  @groups.rows.slots.get(group)?.status
+}
+
+// Gives the tasks' history a new size. An open cursor carries on unless it's further behind than
+// that, or already had to start over. It allocates a new ring, and frees the old one. It refuses
+// to grow the history past `history_ceiling`.
+pub fn TaskTable.resize_history(edit self, size: RequestedSize) fails AboveCeiling {
+  claim terminates
+  claim never panics
+  claim succeeds == (size <= (old self).history_size() or size <= @history_ceiling)
+  claim if succeeds { @history_size() == size }
+  claim identical(self, TaskTable { ..old self, task_rows: @task_rows })
+  claim if fails or size == (old self).history_size() { identical(self, old self) }
+
+  @task_rows.history.resize(size, @history_ceiling)
+}
+
+// Does the same for the groups' history.
+pub fn TaskTable.resize_group_history(edit self, size: RequestedSize) fails AboveCeiling {
+  claim terminates
+  claim never panics
+  claim succeeds == (size <= (old self).group_history_size() or size <= @history_ceiling)
+  claim if succeeds { @group_history_size() == size }
+  claim identical(self, TaskTable { ..old self, groups: @groups })
+  claim if fails or size == (old self).group_history_size() { identical(self, old self) }
+
+  @groups.rows.history.resize(size, @history_ceiling)
 }
