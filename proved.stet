@@ -298,27 +298,21 @@ spec fn size_after<R: Monitored>(table: TaskTable, call: Call) -> Int {
   if size <= max(present, table.history_ceiling) { size } else { present }
 }
 
+// What the call does to this kind's history, and to each of its cursors.
+spec fn follows_call<R: Monitored>(before: TaskTable, after: TaskTable, call: Call) -> Bool {
+  R.history_size(after) == size_after<R>(before, call) and every cursor: CursorOn<R> {
+    if before.owns(cursor) {
+      after.owns(cursor)
+        and after.lag(cursor) <= before.lag(cursor) + R.entries_per_call()
+        and after.has_lost(cursor)
+          == (before.has_lost(cursor) or after.lag(cursor) > R.history_size(after))
+    }
+  }
+}
+
 fn make_call(edit table: TaskTable, call: Call) {
-  claim every cursor: Cursor {
-    if (old table).owns(cursor) {
-      table.owns(cursor)
-        and table.lag(cursor) <= (old table).lag(cursor) + 1
-        and table.has_lost(cursor)
-          == ((old table).has_lost(cursor) or table.lag(cursor) > table.history_size())
-    }
-  }
-
-  claim every cursor: GroupCursor {
-    if (old table).owns(cursor) {
-      table.owns(cursor)
-        and table.lag(cursor) <= (old table).lag(cursor) + 2
-        and table.has_lost(cursor)
-          == ((old table).has_lost(cursor) or table.lag(cursor) > table.group_history_size())
-    }
-  }
-
-  claim table.history_size() == size_after<Status>(old table, call)
-  claim table.group_history_size() == size_after<Figures>(old table, call)
+  claim follows_call<Status>(old table, table, call)
+  claim follows_call<Figures>(old table, table, call)
 
   {
     match call {
