@@ -1,14 +1,21 @@
 // The rules that the claims on TaskTable name. Those that take `before` compare the table with how
 // it was before a call.
+//
+// Each rule about the totals or the figures has a claim of its own, since they take a much longer
+// search to prove as one.
 
 part of taskwatch
 
 // Totals
 
-spec fn TaskTable.totals_agree_with_tasks(self) -> Bool {
-  @totals.cpu_ns == charged_ns(@tasks())
-    and @totals.cpu_ns == @totals.exited_cpu_ns + @tasks().sum(live_cpu_ns)
-    and @totals.alive == @tasks().count(task => task.is_alive())
+spec fn TaskTable.total_is_every_tasks_time(self) -> Bool { @totals.cpu_ns == charged_ns(@tasks()) }
+
+spec fn TaskTable.total_is_live_and_exited_time(self) -> Bool {
+  @totals.cpu_ns == @totals.exited_cpu_ns + @tasks().sum(live_cpu_ns)
+}
+
+spec fn TaskTable.counts_live_tasks(self) -> Bool {
+  @totals.alive == @tasks().count(task => task.is_alive())
 }
 
 spec fn TaskTable.totals_agree_with_slots(self) -> Bool {
@@ -30,16 +37,21 @@ spec fn TaskTable.keeps_times(self, before: TaskTable) -> Bool {
 
 // Figures
 
-// The groups' times also add up to the total.
-spec fn TaskTable.figures_agree_with_tasks(self) -> Bool {
+spec fn TaskTable.tasks_are_in_groups(self) -> Bool {
   every task in @tasks() { task.group < @all_figures().size }
-    and every group, figures in @all_figures() {
-      figures.alive == alive_in(@tasks(), group)
-        and figures.exits == exits_in(@tasks(), group)
-        and figures.memory_bytes == min(memory_in(@tasks(), group), (1 << 64) - 1)
-        and @groups.memory_sums[group] == memory_in(@tasks(), group)
-    }
-    and @totals.cpu_ns == charged_ns(@all_figures())
+}
+
+spec fn TaskTable.figures_agree_with_tasks(self) -> Bool {
+  every group, figures in @all_figures() {
+    figures.alive == alive_in(@tasks(), group)
+      and figures.exits == exits_in(@tasks(), group)
+      and figures.memory_bytes == min(memory_in(@tasks(), group), (1 << 64) - 1)
+      and @groups.memory_sums[group] == memory_in(@tasks(), group)
+  }
+}
+
+spec fn TaskTable.total_is_every_groups_time(self) -> Bool {
+  @totals.cpu_ns == charged_ns(@all_figures())
 }
 
 spec fn alive_in(tasks: [Status], group: Int) -> Int {

@@ -69,9 +69,16 @@ pub type TaskTable {
 }
   // table_rules.stet spells out each of the rules that are named here.
   claim @tasks().size == @last_id and @task_rows.slots.size < 1 << 32
-  claim @totals_agree_with_tasks()
+
+  claim @total_is_every_tasks_time()
+  claim @total_is_live_and_exited_time()
+  claim @counts_live_tasks()
   claim @totals_agree_with_slots()
+
+  claim @tasks_are_in_groups()
   claim @figures_agree_with_tasks()
+  claim @total_is_every_groups_time()
+
   claim @parents_are_older()
   claim @vacant_slots_are_free()
 
@@ -329,7 +336,6 @@ pub fn TaskTable.exit(edit self, task: Task, code: i32 = 0) fails Refusal {
 
   status = @status(task) else fail :no_such_task
   @task_rows.set(task.slot, Status { ..status, state: :exited(code) })
-  prove @tasks().sum(live_cpu_ns) == (old self).tasks().sum(live_cpu_ns) - status.cpu_ns
   @groups.leave(status.group, status.memory_bytes, has_exited: true)
   @totals.exited_cpu_ns += status.cpu_ns
   @totals.alive -= 1
